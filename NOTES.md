@@ -1,0 +1,20 @@
+# Notes
+
+## Open questions about the spec
+- **May one bend pass over another?** A factory can sometimes nest a low bend under a tall one, but
+  the spec gives no heights. Bends are judged flat, as seen on the face, so any overlap collides.
+- **How unequal is "very unequal"?** The longest branch may have 25% more tubes than the shortest,
+  unless the design sets another limit. Bends add nothing to a length.
+- **How exactly must a size span its tubes?** The distance between staggered tubes is rarely a round
+  number, so a size may be off by 0.1 mm, unless the design sets another tolerance.
+- **What are splits and merges made of?** Each leg, from the stem to a branch, is judged as a bend.
+- **Does stock run out?** The spec speaks only of sizes, so there are as many of each as are needed.
+
+## Rules that must always hold
+1. A coil never passes unless every used tube has exactly one connection at each end.
+2. A coil never passes unless every used tube lies on a path from an inlet to an outlet.
+3. Flow always leaves a tube on the face opposite to the one where it entered.
+4. A bend passes only if a stocked size spans its two tubes.
+5. A coil never passes if two connections need the same space on a face.
+6. A coil never passes if one way through it is much longer than another.
+7. A sound coil passes, and every fault that's listed is marked on the drawing.

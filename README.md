@@ -1,0 +1,3 @@
+# coilcheck
+
+Checks the circuits of a cooling coil. SPEC.md says what it's for.
