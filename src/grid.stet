@@ -57,6 +57,18 @@ pub fn Grid.center(self, tube: Tube) -> Point {
   Point { x: @half_pitches(tube) * @tube_pitch, y: @row(tube) * @row_pitch * units_per_micrometer }
 }
 
+// Whether the tubes are too fat for their pitches. Tubes that only touch don't overlap.
+pub fn Grid.tubes_overlap(self) -> Bool {
+  width = @diameter * units_per_micrometer
+
+  // The pattern repeats, so the closest two tubes are as close as A1 is to A2, B1 or C1.
+  [(0, 1), (1, 0), (2, 0)].any(((row, position)) => {
+    row < @rows
+      and position < @tubes_per_row
+      and squared_distance(@center(0), @center(@tube_at(row, position))) < width * width
+  })
+}
+
 // Rows are lettered as a spreadsheet's columns are: A to Z, and then AA.
 pub fn row_name(row: Int) -> Text {
   letter = "{Char(u8('A' + row % 26))}"

@@ -40,3 +40,12 @@ test "the largest grid can be measured from corner to corner" {
 
   expect squared_distance(largest.center(0), largest.center(999_999)) == 7_988_005_000_000_000_000
 }
+
+test "tubes overlap along a row, on a diagonal or across two rows" {
+  expect not Grid { ..small, diameter: 23_584 }.tubes_overlap()
+  expect Grid { ..small, diameter: 23_585 }.tubes_overlap()
+  expect not Grid { ..small, rows: 1, diameter: 25_000 }.tubes_overlap()
+  expect Grid { ..small, rows: 1, diameter: 25_001 }.tubes_overlap()
+  expect not Grid { ..small, rows: 2, row_pitch: 3_000 }.tubes_overlap()
+  expect Grid { ..small, rows: 3, row_pitch: 3_000 }.tubes_overlap()
+}

@@ -1,0 +1,46 @@
+// A coil as its designer describes it. Nothing here says that the design is sound.
+
+import decimal
+import ./grid { Grid, Micrometers, Tube }
+
+pub type Face = front | back
+
+pub table Face.opposite(self) -> Face {
+  :front => :back
+  :back  => :front
+}
+
+pub type Fitting = inlet | outlet | bend | split | merge
+
+// A split leads from its stem to its branches, and a merge from its branches to its stem. A bend
+// works either way, and its second tube is its only branch. An inlet or an outlet has no branches.
+pub data Connection { face: Face, fitting: Fitting, stem: Tube, branches: List<Tube>, line: Int }
+
+pub fn Connection.tubes(self) -> List<Tube> { [@stem] + @branches }
+
+// The connection as it's written in a design, without its face.
+pub fn Connection.describe(self, grid: Grid) -> Text {
+  stem = grid.name(@stem)
+  branches = @branches.map(tube => grid.name(tube)).join(" ")
+  match @fitting {
+    :inlet | :outlet => "{@fitting.name} {stem}"
+    :bend => "bend {stem} {branches}"
+    :split => "split {stem} to {branches}"
+    :merge => "merge {branches} to {stem}"
+  }
+}
+
+pub type Percent = Int where it >= 0
+
+pub data Coil {
+  grid: Grid,
+  stock: List<Micrometers>,  // the span of each size of bend, from center to center
+  tolerance: Micrometers,    // how far a size may be from the distance that it has to span
+  max_imbalance: Percent,    // how much longer one branch may be than another
+  unused: Set<Tube>,         // the tubes that are left out on purpose
+  connections: List<Connection>,
+}
+
+pub fn millimeters(micrometers: Int) -> Text {
+  "{decimal.text(micrometers, 3).without_trailing_zeros()} mm"
+}

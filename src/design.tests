@@ -1,0 +1,77 @@
+import ./samples { coil_of, design_text }
+
+fn complaint_about(text: Str) -> Text {
+  _ = parse(text) catch e { return "{e.line else 0}: {e.message}" }
+  "accepted"
+}
+
+fn complaint(lines: Str) -> Text { complaint_about(design_text(2, 4, lines)) }
+
+test "settings may come in any order, and some have defaults" {
+  plain = coil_of(2, 4, "")
+  expect plain.grid
+    == Grid { rows: 2, tubes_per_row: 4, tube_pitch: 25_400, row_pitch: 22_000, diameter: 9_520 }
+  expect plain.tolerance == 100 and plain.max_imbalance == 25
+
+  full = coil_of(
+    2,
+    4,
+    "unused B4 a1; shifted odd; tolerance 0; max-imbalance 40%; stock 44 50.8; unused A2",
+  )
+  expect full.grid.shifted == :odd and full.tolerance == 0 and full.max_imbalance == 40
+  expect full.stock == [44_000, 50_800, 25_400] and full.unused.keys() == [7, 0, 1]
+}
+
+test "comments, blank lines, tabs and CR LF are ignored" {
+  text = "\u{feff}# A coil\n\n\tback  bend A1 B2# why\n" + design_text(2, 4, "")
+  expect parse(text.replace("\n", "\r\n")).connections
+    == [Connection { face: :back, fitting: :bend, stem: 0, branches: [5], line: 3 }]
+}
+
+test "a merge's stem is its last tube, and a split's is its first" {
+  connections = coil_of(2, 4, "front merge B1 B2 to A2; back split A2 to B1 B2").connections
+  expect connections.all(connection => connection.stem == 1 and connection.branches == [4, 5])
+}
+
+test "a connection is described as it was written" {
+  line = each("inlet A1", "outlet B4", "bend B2 A1", "split A2 to B1 B2 A3", "merge B2 B1 to A2")
+  sample = coil_of(2, 4, "front {line}")
+  expect sample.connections[0].describe(sample.grid) == line
+}
+
+test "a bad connection is refused with its line" {
+  expect complaint(";front bend A1 C1") == "2: there's no tube 'C1': the grid runs from A1 to B4"
+  expect complaint("front bend A1 a1") == "1: A1 is named twice"
+  expect complaint("back split A1 to A2 A1") == "1: A1 is named twice"
+  expect complaint("front bend A1") == "1: a bend has two tubes, as in 'bend A1 A2'"
+  expect complaint("front inlet A1 A2") == "1: an inlet has one tube, as in 'inlet A1'"
+  expect complaint("front split A1 to A2").starts_with("1: a split leads")
+  expect complaint("front split A1 A2 to A3").starts_with("1: a split leads")
+  expect complaint("front merge A1 to A2 A3").starts_with("1: a merge leads")
+  expect complaint("back") == "1: expected inlet, outlet, bend, split or merge after 'back'"
+  expect complaint("bend A1 A2").ends_with("front, back, but found 'bend'")
+}
+
+test "a bad setting is refused" {
+  expect complaint_about("rows 1") == "0: there's no 'diameter' line"
+  expect complaint("rows 3") == "2: rows was already set on line 1"
+  expect complaint("tolerance 1 mm") == "1: tolerance takes one value"
+  expect complaint("shifted up") == "1: shifted has to be odd or even, not 'up'"
+  expect complaint("max-imbalance -1").starts_with("1: max-imbalance has to be a whole percentage")
+  expect complaint_about(design_text(2, 4, "").replace("9.52", "26"))
+    == "6: diameter has to be small enough to keep the tubes apart, not '26'"
+}
+
+test "a number that's out of range is refused" {
+  rows = each(-1, 0, 1001)
+  expect complaint_about(design_text(rows, 4, ""))
+    == "2: rows has to be a whole number from 1 to 1000, not '{rows}'"
+
+  size = each("0", "-1", "25.4001", "1000.001", "25,4", "99999999999999999999")
+  expect complaint("stock {size}")
+    == "1: a stocked size has to be a number with at most 3 decimals, from 0.001 mm to 1000 mm, not '{size}'"
+}
+
+test "no line crashes the reader" (keyword: u8, fitting: Fitting?, words: List<Text>) {
+  _ = complaint("{keywords[keyword % keywords.size]} {fitting?.name else ""} {words.join(" ")}")
+}

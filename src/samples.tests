@@ -1,0 +1,15 @@
+// Designs for the other tests.
+
+import ./coil { Coil }
+import ./design
+
+// A design on a common grid, whose neighbors are all 25.4 mm apart. The lines are separated by
+// semicolons, and come first so that they're numbered from 1.
+pub fn design_text(rows: Int, tubes_per_row: Int, lines: Str) -> Text {
+  size = "rows {rows}\ntubes-per-row {tubes_per_row}"
+  "{lines.replace(";", "\n")}\n{size}\ntube-pitch 25.4\nrow-pitch 22\ndiameter 9.52\nstock 25.4\n"
+}
+
+pub fn coil_of(rows: Int, tubes_per_row: Int, lines: Str) -> Coil {
+  design.parse(design_text(rows, tubes_per_row, lines))
+}
