@@ -10,6 +10,16 @@ pub table Face.opposite(self) -> Face {
   :back  => :front
 }
 
+// One of a tube's two ends.
+pub data End { tube: Tube, face: Face }
+
+// Numbers the ends from 0, for use in tables and graphs.
+pub fn End.number(self) -> Int {
+  2 * @tube + if @face is :front { 0 } else { 1 }
+}
+
+pub fn End.describe(self, grid: Grid) -> Text { "{@face.name} {grid.name(@tube)}" }
+
 pub type Fitting = inlet | outlet | bend | split | merge
 
 // A split leads from its stem to its branches, and a merge from its branches to its stem. A bend
@@ -40,6 +50,8 @@ pub data Coil {
   unused: Set<Tube>,         // the tubes that are left out on purpose
   connections: List<Connection>,
 }
+
+pub fn Coil.end_count(self) -> Int { 2 * @grid.tube_count() }
 
 pub fn millimeters(micrometers: Int) -> Text {
   "{decimal.text(micrometers, 3).without_trailing_zeros()} mm"

@@ -1,0 +1,95 @@
+// Checks that each used tube has exactly one connection at each end, and each unused tube none.
+
+import ./coil { Coil, Connection, End, Face }
+import ./faults { Fault }
+import ./grid { Tube }
+
+spec fn times_joined(connection: Connection, tube: Tube, face: Face) -> Int {
+  if connection.face != face { return 0 }
+  connection.branches.count_of(tube) + if connection.stem == tube { 1 } else { 0 }
+}
+
+spec fn times_connected(connections: [Connection], tube: Tube, face: Face) -> Int {
+  connections.sum(connection => times_joined(connection, tube, face))
+}
+
+pub spec fn has_right_ends(design: Coil, tube: Tube) -> Bool {
+  wanted = if design.unused.has(tube) { 0 } else { 1 }
+  times_connected(design.connections, tube, :front) == wanted
+    and times_connected(design.connections, tube, :back) == wanted
+}
+
+fn add_connection(edit lines: [List<Int>], connection: Connection) {
+  claim every end: End {
+    if end.number() < lines.size {
+      lines[end.number()].size
+        == (old lines)[end.number()].size + times_joined(connection, end.tube, end.face)
+    }
+  }
+
+  tubes = connection.tubes()
+  for at, tube in tubes {
+    invariant every end: End {
+      if end.number() < lines.size {
+        added = if end.face == connection.face { tubes[..at].count_of(end.tube) } else { 0 }
+        lines[end.number()].size == (old lines)[end.number()].size + added
+      }
+    }
+
+    lines[End { tube, face: connection.face }.number()].push(connection.line)
+  }
+}
+
+// Returns the lines of the design that connect each end, by the end's number.
+pub fn lines_by_end(design: Coil) -> List<List<Int>> {
+  claim result.size == design.end_count()
+  claim every tube in 0..design.grid.tube_count() {
+    every face: Face {
+      result[End { tube, face }.number()].size == times_connected(design.connections, tube, face)
+    }
+  }
+
+  var lines = List.filled(design.end_count(), List<Int>())
+  for at, connection in design.connections {
+    invariant every tube in 0..design.grid.tube_count() {
+      every face: Face {
+        lines[End { tube, face }.number()].size
+          == times_connected(design.connections[..at], tube, face)
+      }
+    }
+
+    add_connection(edit lines, connection)
+  }
+
+  lines
+}
+
+fn end_fault(end: End, lines: [Int], is_unused: Bool) -> Fault? {
+  match (is_unused, lines.size) {
+    (true, 0) | (false, 1) => none
+    (true, _) => :unused_but_connected(end, copy lines)
+    (false, 0) => :open_end(end)
+    (false, _) => :crowded_end(end, copy lines)
+  }
+}
+
+pub fn find_faults(design: Coil) -> List<Fault> {
+  claim result.is_empty()
+    == every tube in 0..design.grid.tube_count() { has_right_ends(design, tube) }
+
+  lines = lines_by_end(design)
+  var found = List<Fault>()
+  for tube in 0..design.grid.tube_count() {
+    front = End { tube, face: :front }
+    back = End { tube, face: :back }
+    is_unused = design.unused.has(tube)
+    if not is_unused and lines[front.number()].is_empty() and lines[back.number()].is_empty() {
+      found.push(:forgotten_tube(tube))
+    } else {
+      if end_fault(front, lines[front.number()], is_unused) is some(fault) { found.push(fault) }
+      if end_fault(back, lines[back.number()], is_unused) is some(fault) { found.push(fault) }
+    }
+  }
+
+  found
+}

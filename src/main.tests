@@ -1,0 +1,57 @@
+// These tests run the real main on a simulated machine.
+import server/scenarios { CommandResult, run_command, write_file }
+import ./samples { design_text }
+
+const hairpin = "front inlet A1; back bend A1 A2; front outlet A2"
+
+fn with_tool(scene: fn()) { scenarios.run(main, autostart: false, scene) }
+
+test "a sound coil passes, from a file or from standard input" with scenarios {
+  with_tool(() => {
+    write_file("a.coil", design_text(1, 2, hairpin))
+    outcome = run_command("a.coil")
+    expect outcome.exit_code == 0 and outcome.stderr == ""
+    expect outcome.stdout.starts_with("Coil: 1 row of 2 tubes, 0 unused\n")
+    expect outcome.stdout.ends_with("\nPASS\n")
+    expect run_command("-", input: design_text(1, 2, hairpin)) == outcome
+  })
+}
+
+test "a coil with a fault fails" with scenarios {
+  with_tool(() => {
+    outcome = run_command("-", input: design_text(1, 3, hairpin))
+    expect outcome.exit_code == 1 and outcome.stderr == ""
+    expect outcome.stdout.contains("forgotten tube: A3 has no connections")
+    expect outcome.stdout.ends_with("\nFAIL: 1 fault\n")
+  })
+}
+
+test "a coil that uses no tubes fails" with scenarios {
+  with_tool(() => {
+    outcome = run_command("-", input: design_text(1, 2, "unused A1 A2"))
+    expect outcome.exit_code == 1 and outcome.stdout.contains("every tube is listed as unused")
+  })
+}
+
+test "a comment needn't be UTF-8" with scenarios {
+  with_tool(() => {
+    write_file("a.coil", concat(["# 7 ", [0xb0], "C\n", design_text(1, 2, hairpin)]))
+    expect run_command("a.coil").exit_code == 0
+  })
+}
+
+test "a design that can't be read is neither passed nor failed" with scenarios {
+  with_tool(() => {
+    write_file("bad.coil", design_text(1, 2, "; back bend A1 A3"))
+    expect run_command("bad.coil") == CommandResult {
+      exit_code: 2,
+      stderr: "coilcheck: bad.coil: line 2: there's no tube 'A3': the grid runs from A1 to A2\n",
+    }
+
+    expect run_command("none.coil")
+      == CommandResult { exit_code: 2, stderr: "coilcheck: none.coil: no such file or folder\n" }
+    expect run_command("-")
+      == CommandResult { exit_code: 2, stderr: "coilcheck: -: there's no 'diameter' line\n" }
+    expect run_command("").exit_code == 2
+  })
+}

@@ -1,0 +1,31 @@
+// Lays out what the command prints.
+
+import ./coil { Coil }
+import ./faults { Fault }
+
+fn heading(design: Coil) -> Text {
+  layout = design.grid
+  size = "{layout.rows.with_noun("row")} of {layout.tubes_per_row.with_noun("tube")}"
+  "Coil: {size}, {design.unused.size.with_commas()} unused\n"
+}
+
+fn fault_list(design: Coil, found: [Fault]) -> Text {
+  var text = "Faults\n"
+  for fault in found.sorted_by(each_fault => Int(each_fault.kind())) {
+    text.add("  {fault.kind().title}: {fault.describe(design)}\n")
+  }
+
+  text
+}
+
+pub fn write(design: Coil, found: [Fault]) -> Text {
+  var sections: List<Text> = [heading(design)]
+  if found.is_empty() {
+    sections.push("PASS\n")
+  } else {
+    sections.push(fault_list(design, found))
+    sections.push("FAIL: {found.size.with_noun("fault")}\n")
+  }
+
+  sections.join("\n")
+}
