@@ -3,6 +3,7 @@
 import ./coil { Coil }
 import ./ends
 import ./faults { Fault }
+import ./stock
 
 // A coil passes if this finds nothing.
 pub fn find_faults(design: Coil) -> List<Fault> {
@@ -10,7 +11,14 @@ pub fn find_faults(design: Coil) -> List<Fault> {
     every tube in 0..design.grid.tube_count() { ends.has_right_ends(design, tube) }
   }
 
+  claim if result.is_empty() {
+    every connection in design.connections {
+      every branch in connection.branches { stock.is_stocked(design, connection.stem, branch) }
+    }
+  }
+
   var found = ends.find_faults(design)
+  found.append(stock.find_faults(design))
   if design.unused.size == design.grid.tube_count() { found.push(:no_tubes_used) }
   found
 }

@@ -40,6 +40,24 @@ pub fn Connection.describe(self, grid: Grid) -> Text {
   }
 }
 
+// A part of a connection that takes up room on a face: a bend, one leg of a split or a merge, or
+// the stub of an inlet or an outlet, which stands straight out and so goes from its tube to itself.
+pub data Piece { face: Face, fitting: Fitting, from: Tube, to: Tube, line: Int }
+
+pub fn Connection.piece_to(self, tube: Tube) -> Piece {
+  Piece { face: @face, fitting: @fitting, from: @stem, to: tube, line: @line }
+}
+
+pub fn Piece.describe(self, grid: Grid) -> Text {
+  what = match @fitting {
+    :inlet | :outlet => "{@fitting.name} {grid.name(@from)}"
+    :bend => "bend {grid.name(@from)} {grid.name(@to)}"
+    :split | :merge => "leg {grid.name(@from)} {grid.name(@to)} of a {@fitting.name}"
+  }
+
+  "{what} (line {@line})"
+}
+
 pub type Percent = Int where it >= 0
 
 pub data Coil {

@@ -1,6 +1,6 @@
 // What can be wrong with a coil, and how each fault is put into words.
 
-import ./coil { Coil, End }
+import ./coil { Coil, End, Piece }
 import ./grid { Tube }
 
 pub type Fault =
@@ -9,6 +9,7 @@ pub type Fault =
   | open_end(End)
   | crowded_end(End, lines: List<Int>)
   | unused_but_connected(End, lines: List<Int>)
+  | no_stocked_size(Piece)
 
 pub table Kind | title: Str {
   empty        | "empty coil"
@@ -16,6 +17,7 @@ pub table Kind | title: Str {
   open_end     | "open end"
   crowded_end  | "crowded end"
   not_unused   | "unused tube in use"
+  no_size      | "no stocked size"
 }
 
 pub table Fault.kind(self) -> Kind {
@@ -24,6 +26,7 @@ pub table Fault.kind(self) -> Kind {
   :open_end(_)                => :open_end
   :crowded_end(_, _)          => :crowded_end
   :unused_but_connected(_, _) => :not_unused
+  :no_stocked_size(_)         => :no_size
 }
 
 fn cite(lines: [Int]) -> Text {
@@ -40,5 +43,9 @@ pub fn Fault.describe(self, design: Coil) -> Text {
       "{end.describe(layout)} has {lines.size} connections ({cite(lines)})"
     :unused_but_connected(end, lines) =>
       "{end.describe(layout)} is connected ({cite(lines)}), but its tube is listed as unused"
+    :no_stocked_size(piece) => {
+      span = coil.millimeters(layout.rounded_distance(piece.from, piece.to))
+      "{piece.face.name} {piece.describe(layout)} spans {span}"
+    }
   }
 }

@@ -57,6 +57,11 @@ pub fn Grid.center(self, tube: Tube) -> Point {
   Point { x: @half_pitches(tube) * @tube_pitch, y: @row(tube) * @row_pitch * units_per_micrometer }
 }
 
+// The distance between two tubes to the nearest micrometer. It's for messages, and decides nothing.
+pub fn Grid.rounded_distance(self, a: Tube, b: Tube) -> Int {
+  (squared_distance(@center(a), @center(b)).isqrt() + 1) / units_per_micrometer
+}
+
 // Whether the tubes are too fat for their pitches. Tubes that only touch don't overlap.
 pub fn Grid.tubes_overlap(self) -> Bool {
   width = @diameter * units_per_micrometer

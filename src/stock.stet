@@ -1,0 +1,69 @@
+// Checks that a stocked size spans each bend, and each leg of a split or a merge.
+
+import ./coil { Coil }
+import ./faults { Fault }
+import ./grid { Grid, Micrometers, Tube, units_per_micrometer }
+
+// The square of twice the distance between two tubes, in micrometers. It's worked out from the
+// pitches alone, so that it doesn't share a mistake with the code that places the tubes.
+spec fn squared_double_span(layout: Grid, a: Tube, b: Tube) -> Int {
+  rows = a / layout.tubes_per_row - b / layout.tubes_per_row
+  positions = a % layout.tubes_per_row - b % layout.tubes_per_row
+  stagger = (a / layout.tubes_per_row) % 2 - (b / layout.tubes_per_row) % 2
+  along =
+    (2 * positions + if layout.shifted is :even { stagger } else { -stagger }) * layout.tube_pitch
+  across = 2 * rows * layout.row_pitch
+  along * along + across * across
+}
+
+pub spec fn is_stocked(design: Coil, a: Tube, b: Tube) -> Bool {
+  any size in design.stock {
+    least = 2 * max(size - design.tolerance, 0)
+    most = 2 * (size + design.tolerance)
+    least * least <= squared_double_span(design.grid, a, b) <= most * most
+  }
+}
+
+fn squared_span(layout: Grid, a: Tube, b: Tube) -> Int {
+  claim result == squared_double_span(layout, a, b)
+
+  grid.squared_distance(layout.center(a), layout.center(b))
+}
+
+// Compares squares, so that no rounding can decide whether a bend passes.
+fn fits(size: Micrometers, tolerance: Micrometers, squared_distance: Int) -> Bool {
+  // A size that fits is never further than the tolerance from the distance that it has to span.
+  claim every distance: Size {
+    if distance * distance == squared_distance {
+      result == (-2 * tolerance <= distance - 2 * size <= 2 * tolerance)
+    }
+  }
+
+  least = max(size - tolerance, 0) * units_per_micrometer
+  most = (size + tolerance) * units_per_micrometer
+  least * least <= squared_distance <= most * most
+}
+
+fn has_size_for(design: Coil, a: Tube, b: Tube) -> Bool {
+  claim result == is_stocked(design, a, b)
+
+  squared_distance = squared_span(design.grid, a, b)
+  design.stock.any(size => fits(size, design.tolerance, squared_distance))
+}
+
+pub fn find_faults(design: Coil) -> List<Fault> {
+  claim result.is_empty() == every connection in design.connections {
+    every branch in connection.branches { is_stocked(design, connection.stem, branch) }
+  }
+
+  var found = List<Fault>()
+  for connection in design.connections {
+    for branch in connection.branches {
+      if not has_size_for(design, connection.stem, branch) {
+        found.push(:no_stocked_size(connection.piece_to(branch)))
+      }
+    }
+  }
+
+  found
+}

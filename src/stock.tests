@@ -1,0 +1,32 @@
+import ./samples { faults_in }
+
+fn passes(lines: Str) -> Bool { faults_in(3, 4, lines, find_faults).is_empty() }
+
+test "one size spans all six neighbors of a tube" {
+  expect passes("back bend B2 {each("A2", "A3", "B1", "B3", "C2", "C3")}")
+}
+
+test "a longer bend needs a size of its own" {
+  expect faults_in(3, 4, "back bend B2 A1", find_faults)
+    == ["no stocked size: back bend B2 A1 (line 1) spans 43.996 mm"]
+  expect passes("back bend B2 A1; stock 44")
+  expect not passes("back bend B2 A1; stock 50.8")
+}
+
+test "the stagger decides which tubes are neighbors" {
+  expect passes("back bend A2 B1") and not passes("back bend A1 B2")
+  expect passes("shifted odd; back bend A1 B2") and not passes("shifted odd; back bend A2 B1")
+}
+
+test "a size may be off by the tolerance, and no more" {
+  expect passes("back bend A1 A3; stock {each("50.7", "50.9")}")
+  expect not passes("back bend A1 A3; stock {each("50.699", "50.901")}")
+  expect passes("tolerance 0; back bend A1 A2") and not passes("tolerance 0; back bend A1 B1")
+  expect passes("tolerance 100; back bend A1 A3")
+}
+
+test "each leg of a split or a merge needs a size" {
+  expect passes("front split A2 to B1 B2; back merge B1 B2 to A2")
+  expect faults_in(3, 4, "front merge A1 A4 to A2", find_faults)
+    == ["no stocked size: front leg A2 A4 of a merge (line 1) spans 50.8 mm"]
+}
