@@ -1,6 +1,7 @@
 // Runs every check on a coil.
 
-import ./coil { Coil }
+import ./coil { Coil, Face }
+import ./collisions
 import ./ends
 import ./faults { Fault }
 import ./stock
@@ -17,8 +18,13 @@ pub fn find_faults(design: Coil) -> List<Fault> {
     }
   }
 
+  claim if result.is_empty() {
+    every face: Face { collisions.has_no_collision(design, face) }
+  }
+
   var found = ends.find_faults(design)
   found.append(stock.find_faults(design))
+  found.append(collisions.find_faults(design))
   if design.unused.size == design.grid.tube_count() { found.push(:no_tubes_used) }
   found
 }

@@ -48,6 +48,10 @@ pub fn Connection.piece_to(self, tube: Tube) -> Piece {
   Piece { face: @face, fitting: @fitting, from: @stem, to: tube, line: @line }
 }
 
+pub fn Connection.pieces(self) -> List<Piece> {
+  if @branches.is_empty() { [@piece_to(@stem)] } else { @branches.map(tube => @piece_to(tube)) }
+}
+
 pub fn Piece.describe(self, grid: Grid) -> Text {
   what = match @fitting {
     :inlet | :outlet => "{@fitting.name} {grid.name(@from)}"

@@ -10,6 +10,7 @@ pub type Fault =
   | crowded_end(End, lines: List<Int>)
   | unused_but_connected(End, lines: List<Int>)
   | no_stocked_size(Piece)
+  | collision(Piece, Piece)
 
 pub table Kind | title: Str {
   empty        | "empty coil"
@@ -18,6 +19,7 @@ pub table Kind | title: Str {
   crowded_end  | "crowded end"
   not_unused   | "unused tube in use"
   no_size      | "no stocked size"
+  collision    | "collision"
 }
 
 pub table Fault.kind(self) -> Kind {
@@ -27,6 +29,7 @@ pub table Fault.kind(self) -> Kind {
   :crowded_end(_, _)          => :crowded_end
   :unused_but_connected(_, _) => :not_unused
   :no_stocked_size(_)         => :no_size
+  :collision(_, _)            => :collision
 }
 
 fn cite(lines: [Int]) -> Text {
@@ -47,5 +50,6 @@ pub fn Fault.describe(self, design: Coil) -> Text {
       span = coil.millimeters(layout.rounded_distance(piece.from, piece.to))
       "{piece.face.name} {piece.describe(layout)} spans {span}"
     }
+    :collision(a, b) => "{a.face.name} {a.describe(layout)} runs into {b.describe(layout)}"
   }
 }

@@ -1,0 +1,87 @@
+import random
+import ./coil { Connection }
+import ./grid { Grid }
+import ./samples { coil_of, faults_in }
+
+fn is_clear(lines: Str) -> Bool { faults_in(3, 5, lines, find_faults).is_empty() }
+
+test "bends that cross collide, but not on different faces" {
+  expect faults_in(3, 5, "back bend A1 B2; back bend A2 B1", find_faults)
+    == ["collision: back bend A1 B2 (line 1) runs into bend A2 B1 (line 2)"]
+  expect is_clear("back bend A1 B2; front bend A2 B1")
+  expect is_clear("back bend A1 B1; back bend A2 B2; back bend C1 C2")
+}
+
+test "a bend can pass over an unused tube, but not over a connection" {
+  expect is_clear("back bend A1 A3; unused A2")
+  expect not is_clear("back bend A1 A3; back {each("inlet A2", "outlet A2", "bend A2 B2")}")
+  expect not is_clear("back bend A1 A4; back bend A2 A3")
+}
+
+test "legs meet at their stem, but can't run over each other's tubes" {
+  expect is_clear("front split B2 to B1 B3 A2 A3")
+  expect not is_clear("front split A1 to A2 A3")
+}
+
+test "a crowded end isn't a collision too" {
+  expect is_clear("front inlet A1; front bend A1 A2; front bend A2 A1; front bend A2 A3")
+}
+
+test "a bend may just touch what it passes" {
+  sample = coil_of(3, 5, "front bend A2 C2; front inlet B1")
+  expect find_faults(Coil { ..sample, grid: Grid { ..sample.grid, diameter: 12_700 } }).is_empty()
+  expect find_faults(Coil { ..sample, grid: Grid { ..sample.grid, diameter: 12_701 } }).size == 1
+}
+
+test "the largest grid doesn't overflow" {
+  sample = coil_of(1000, 1000, "back bend A1 ALL1000; back bend A1000 ALL1; back inlet ALK2")
+  widest = Grid { ..sample.grid, tube_pitch: 1_000_000, row_pitch: 1_000_000, diameter: 1_000_000 }
+  expect find_faults(Coil { ..sample, grid: widest }).size == 2
+}
+
+// The model slides a point along each of two bends in a grid of 4 by 5, and measures the least gap.
+fn model_gap(a: (Int, Int), b: (Int, Int)) -> F64 {
+  var least = F64.infinity()
+  for i in 0..=100 {
+    (ax, ay) = model_point(a, F64(i) / 100.0)
+    for j in 0..=100 {
+      (bx, by) = model_point(b, F64(j) / 100.0)
+      least = min(least, (ax - bx) * (ax - bx) + (ay - by) * (ay - by))
+    }
+  }
+
+  least.sqrt()
+}
+
+fn model_center(tube: Int) -> (F64, F64) {
+  (F64(tube % 5) * 25.4 + F64(tube / 5 % 2) * 12.7, F64(tube / 5) * 22.0)
+}
+
+fn model_point(bend: (Int, Int), share: F64) -> (F64, F64) {
+  (from, to) = (model_center(bend.0), model_center(bend.1))
+  (from.0 + (to.0 - from.0) * share, from.1 + (to.1 - from.1) * share)
+}
+
+type BendCount = Int where 2 <= it <= 5
+
+test "the bends that are named are those that the model finds too close" (
+  seed: u64,
+  count: BendCount,
+) {
+  var rng = random.new(seed), tubes = List.filled_by(20, tube => tube)
+  rng.shuffle(edit tubes)
+  bends = List.filled_by(count, i => (tubes[2 * i], tubes[2 * i + 1]))
+  connections = List.filled_by(count, i => Connection {
+    face: :back,
+    fitting: :bend,
+    stem: bends[i].0,
+    branches: [bends[i].1],
+    line: i,
+  })
+
+  found = find_faults(Coil { ..coil_of(4, 5, ""), connections })
+  for i, bend in bends {
+    is_named = found.any(fault => fault is :collision(a, b) and (a.line == i or b.line == i))
+    expect is_named == bends.any(other => other != bend and model_gap(bend, other) < 9.52)
+  }
+}

@@ -1,0 +1,47 @@
+// Exact tests on line segments. They use only whole numbers, so a near miss is never rounded.
+
+import ./grid { Point, squared_distance }
+
+// Up to a tube's diameter, in the units of a Point.
+pub type Gap = Int where 0 <= it <= grid.max_millimeters * 1000 * grid.units_per_micrometer
+
+// The two points may be the same.
+pub data Segment { from: Point, to: Point }
+
+// Twice the area of the triangle that the point makes with the segment. Its sign is the point's
+// side.
+fn Segment.cross_product(self, point: Point) -> Int {
+  (@to.x - @from.x) * (point.y - @from.y) - (@to.y - @from.y) * (point.x - @from.x)
+}
+
+fn Segment.separates(self, other: Segment) -> Bool {
+  @cross_product(other.from).sign() * @cross_product(other.to).sign() < 0
+}
+
+// Whether each passes through the other. Segments that only touch don't cross.
+pub fn Segment.crosses(self, other: Segment) -> Bool { @separates(other) and other.separates(self) }
+
+// Whether any part of the segment is less than `distance` from the point.
+pub fn Segment.is_within(self, distance: Gap, point: Point) -> Bool {
+  limit = distance * distance
+  squared_length = squared_distance(@from, @to)
+  projection = (@to.x - @from.x) * (point.x - @from.x) + (@to.y - @from.y) * (point.y - @from.y)
+  if projection <= 0 { return squared_distance(@from, point) < limit }
+  if projection >= squared_length { return squared_distance(@to, point) < limit }
+
+  cross_product = i128(@cross_product(point))
+  cross_product * cross_product < i128(limit) * squared_length
+}
+
+pub fn Segment.left(self) -> Int { min(@from.x, @to.x) }
+pub fn Segment.right(self) -> Int { max(@from.x, @to.x) }
+fn Segment.top(self) -> Int { min(@from.y, @to.y) }
+fn Segment.bottom(self) -> Int { max(@from.y, @to.y) }
+
+// A quick test of the boxes around two segments. If it's true, they're at least `distance` apart.
+pub fn Segment.is_far_from(self, other: Segment, distance: Gap) -> Bool {
+  other.top() - @bottom() >= distance
+    or @top() - other.bottom() >= distance
+    or other.left() - @right() >= distance
+    or @left() - other.right() >= distance
+}
