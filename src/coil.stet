@@ -18,6 +18,13 @@ pub fn End.number(self) -> Int {
   2 * @tube + if @face is :front { 0 } else { 1 }
 }
 
+pub fn End.from_number(number: Int) -> End {
+  End { tube: number / 2, face: if number % 2 == 0 { :front } else { :back } }
+}
+
+// The other end of the same tube.
+pub fn End.opposite(self) -> End { End { tube: @tube, face: @face.opposite() } }
+
 pub fn End.describe(self, grid: Grid) -> Text { "{@face.name} {grid.name(@tube)}" }
 
 pub type Fitting = inlet | outlet | bend | split | merge
