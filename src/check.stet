@@ -4,6 +4,8 @@ import ./coil { Coil, Face }
 import ./collisions
 import ./ends
 import ./faults { Fault }
+import ./flow
+import ./paths
 import ./stock
 
 // A coil passes if this finds nothing.
@@ -22,9 +24,17 @@ pub fn find_faults(design: Coil) -> List<Fault> {
     every face: Face { collisions.has_no_collision(design, face) }
   }
 
+  claim if result.is_empty() {
+    every tube in 0..design.grid.tube_count() {
+      design.unused.has(tube) or flow.lies_on_path(design, tube)
+    }
+  }
+
+  traced = flow.follow(design)
   var found = ends.find_faults(design)
   found.append(stock.find_faults(design))
   found.append(collisions.find_faults(design))
+  found.append(paths.find_faults(design, traced))
   if design.unused.size == design.grid.tube_count() { found.push(:no_tubes_used) }
   found
 }

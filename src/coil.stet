@@ -1,6 +1,7 @@
 // A coil as its designer describes it. Nothing here says that the design is sound.
 
 import decimal
+import graph { UnionFind }
 import ./grid { Grid, Micrometers, Tube }
 
 pub type Face = front | back
@@ -38,7 +39,7 @@ pub fn Connection.tubes(self) -> List<Tube> { [@stem] + @branches }
 // The connection as it's written in a design, without its face.
 pub fn Connection.describe(self, grid: Grid) -> Text {
   stem = grid.name(@stem)
-  branches = @branches.map(tube => grid.name(tube)).join(" ")
+  branches = grid.names(@branches)
   match @fitting {
     :inlet | :outlet => "{@fitting.name} {stem}"
     :bend => "bend {stem} {branches}"
@@ -81,6 +82,16 @@ pub data Coil {
 }
 
 pub fn Coil.end_count(self) -> Int { 2 * @grid.tube_count() }
+
+// For each tube, the first of all the tubes that it's joined to, whichever way the flow goes.
+pub fn Coil.joined_groups(self) -> List<Size> {
+  var groups = UnionFind.new()
+  for connection in @connections {
+    for branch in connection.branches { _ = groups.union(connection.stem, branch) }
+  }
+
+  groups.labels(@grid.tube_count())
+}
 
 pub fn millimeters(micrometers: Int) -> Text {
   "{decimal.text(micrometers, 3).without_trailing_zeros()} mm"

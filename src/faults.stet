@@ -11,15 +11,25 @@ pub type Fault =
   | unused_but_connected(End, lines: List<Int>)
   | no_stocked_size(Piece)
   | collision(Piece, Piece)
+  | sealed_loop(List<Tube>)
+  | recirculation(List<Tube>)
+  | opposed_flow(End, line: Int)
+  | dead_end(List<Tube>)
+  | unfed(List<Tube>)
 
-pub table Kind | title: Str {
-  empty        | "empty coil"
-  forgotten    | "forgotten tube"
-  open_end     | "open end"
-  crowded_end  | "crowded end"
-  not_unused   | "unused tube in use"
-  no_size      | "no stocked size"
-  collision    | "collision"
+pub table Kind  | title: Str {
+  empty         | "empty coil"
+  forgotten     | "forgotten tube"
+  open_end      | "open end"
+  crowded_end   | "crowded end"
+  not_unused    | "unused tube in use"
+  no_size       | "no stocked size"
+  collision     | "collision"
+  sealed_loop   | "sealed loop"
+  recirculation | "recirculation"
+  opposed_flow  | "opposed flow"
+  dead_end      | "dead end"
+  unfed         | "no supply"
 }
 
 pub table Fault.kind(self) -> Kind {
@@ -30,6 +40,11 @@ pub table Fault.kind(self) -> Kind {
   :unused_but_connected(_, _) => :not_unused
   :no_stocked_size(_)         => :no_size
   :collision(_, _)            => :collision
+  :sealed_loop(_)             => :sealed_loop
+  :recirculation(_)           => :recirculation
+  :opposed_flow(_, _)         => :opposed_flow
+  :dead_end(_)                => :dead_end
+  :unfed(_)                   => :unfed
 }
 
 fn cite(lines: [Int]) -> Text {
@@ -51,5 +66,11 @@ pub fn Fault.describe(self, design: Coil) -> Text {
       "{piece.face.name} {piece.describe(layout)} spans {span}"
     }
     :collision(a, b) => "{a.face.name} {a.describe(layout)} runs into {b.describe(layout)}"
+    :sealed_loop(tubes) => "nothing leads into or out of {layout.names(tubes)}"
+    :recirculation(tubes) => "flow goes round and round through {layout.names(tubes)}"
+    :opposed_flow(end, line) =>
+      "flow leaves {end.describe(layout)}, but the connection there only leads in (line {line})"
+    :dead_end(tubes) => "no outlet can be reached from {layout.names(tubes)}"
+    :unfed(tubes) => "no inlet feeds {layout.names(tubes)}"
   }
 }

@@ -82,6 +82,8 @@ pub fn row_name(row: Int) -> Text {
 
 pub fn Grid.name(self, tube: Tube) -> Text { "{row_name(@row(tube))}{@position(tube) + 1}" }
 
+pub fn Grid.names(self, tubes: [Tube]) -> Text { tubes.map(tube => @name(tube)).join(" ") }
+
 // Finds a tube by a name such as B12, in either case.
 pub fn Grid.find(self, name: Str) -> Tube? {
   claim if result is some(tube) { tube < @tube_count() }

@@ -1,0 +1,100 @@
+// Checks that each used tube lies on a path from an inlet to an outlet, and says why not.
+
+import ./coil { Coil, End }
+import ./ends
+import ./faults { Fault }
+import ./flow { Flow }
+import ./grid { Tube }
+
+// Returns the groups that have no way in or out: no inlet, no outlet and no open end.
+fn sealed_groups(design: Coil, groups: [Size], lines: [List<Int>]) -> List<Bool> {
+  var is_sealed = List.filled(groups.size, true)
+  for connection in design.connections {
+    if connection.fitting is :inlet | :outlet { is_sealed[groups[connection.stem]] = false }
+  }
+
+  for number, at_end in lines {
+    if at_end.is_empty() { is_sealed[groups[End.from_number(number).tube]] = false }
+  }
+
+  is_sealed
+}
+
+// Reports the tubes that are on no path. Those that are joined, and stranded in the same way, make
+// one fault. A tube with no connections is left to the check of the ends.
+fn stranded_tubes(design: Coil, traced: Flow, lines: [List<Int>]) -> List<Fault> {
+  require lines.size == design.end_count()
+  claim result.is_empty() == every tube in 0..design.grid.tube_count() {
+    traced.runs_through(tube) or not is_connected(lines, tube)
+  }
+
+  var stranded = List<Tube>()
+  for tube in 0..design.grid.tube_count() {
+    invariant stranded.is_empty()
+      == every done in 0..tube { traced.runs_through(done) or not is_connected(lines, done) }
+
+    if is_connected(lines, tube) and not traced.runs_through(tube) { stranded.push(tube) }
+  }
+
+  groups = design.joined_groups()
+  is_sealed = sealed_groups(design, groups, lines)
+  by_cause = stranded.group_by(tube => (groups[tube], traced.reaches(tube)))
+  prove if stranded.size > 0 {
+    by_cause.has((groups[stranded[0]], traced.reaches(stranded[0])))
+  }
+
+  by_cause.map(((group, is_fed), tubes) => {
+    if is_sealed[group] {
+      Fault.sealed_loop(tubes)
+    } else if is_fed {
+      Fault.dead_end(tubes)
+    } else {
+      Fault.unfed(tubes)
+    }
+  })
+}
+
+fn is_connected(lines: [List<Int>], tube: Tube) -> Bool {
+  not lines[End { tube, face: :front }.number()].is_empty()
+    or not lines[End { tube, face: :back }.number()].is_empty()
+}
+
+// Finds where flow runs into a connection that should be feeding the tube, such as a second inlet.
+fn opposed_flows(traced: Flow, lines: [List<Int>]) -> List<Fault> {
+  outlets = Set.of(traced.outlets)
+  var found = List<Fault>()
+  for pass, is_fed in traced.is_fed {
+    if not is_fed or outlets.has(pass) or not traced.graph.successors(pass).is_empty() { continue }
+    exit = End.from_number(pass).opposite()
+    if lines[exit.number()] is [line] { found.push(:opposed_flow(exit, line)) }
+  }
+
+  found
+}
+
+// Finds where flow comes back to a tube that it has been through. The tubes that bring it back do
+// reach an outlet, but only by using some tube twice, which isn't a path.
+fn recirculations(traced: Flow) -> List<Fault> {
+  cycles = traced.graph.cycles()
+  var loops = Map<Int, List<Tube>>()
+  for pass, is_fed in traced.is_fed {
+    if is_fed and cycles[pass] is some(cycle) {
+      loops.get_or_insert(cycle, []).push(End.from_number(pass).tube)
+    }
+  }
+
+  loops.map((_, tubes) => Fault.recirculation(Set.of(tubes).keys()))
+}
+
+pub fn find_faults(design: Coil, traced: Flow) -> List<Fault> {
+  claim if result.is_empty() {
+    every tube in 0..design.grid.tube_count() {
+      if ends.has_right_ends(design, tube) and not design.unused.has(tube) {
+        traced.runs_through(tube)
+      }
+    }
+  }
+
+  lines = ends.lines_by_end(design)
+  stranded_tubes(design, traced, lines) + opposed_flows(traced, lines) + recirculations(traced)
+}
