@@ -1,5 +1,6 @@
 // Runs every check on a coil.
 
+import ./balance
 import ./coil { Coil, Face }
 import ./collisions
 import ./ends
@@ -35,6 +36,7 @@ pub fn find_faults(design: Coil) -> List<Fault> {
   found.append(stock.find_faults(design))
   found.append(collisions.find_faults(design))
   found.append(paths.find_faults(design, traced))
+  found.append(balance.find_faults(design, traced))
   if design.unused.size == design.grid.tube_count() { found.push(:no_tubes_used) }
   found
 }

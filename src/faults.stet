@@ -1,7 +1,13 @@
 // What can be wrong with a coil, and how each fault is put into words.
 
 import ./coil { Coil, End, Piece }
-import ./grid { Tube }
+import ./grid { Grid, Tube }
+
+// A branch is known by its end at the split or the merge, and its length is in tubes.
+pub data Branch { end: End, length: Size }
+
+// With no split the branches begin at the inlets, and with no merge they finish at the outlets.
+pub data Imbalance { split: End?, merge: End?, shorter: Branch, longer: Branch }
 
 pub type Fault =
   | no_tubes_used
@@ -16,6 +22,7 @@ pub type Fault =
   | opposed_flow(End, line: Int)
   | dead_end(List<Tube>)
   | unfed(List<Tube>)
+  | imbalance(Imbalance)
 
 pub table Kind  | title: Str {
   empty         | "empty coil"
@@ -30,6 +37,7 @@ pub table Kind  | title: Str {
   opposed_flow  | "opposed flow"
   dead_end      | "dead end"
   unfed         | "no supply"
+  imbalance     | "imbalance"
 }
 
 pub table Fault.kind(self) -> Kind {
@@ -45,10 +53,19 @@ pub table Fault.kind(self) -> Kind {
   :opposed_flow(_, _)         => :opposed_flow
   :dead_end(_)                => :dead_end
   :unfed(_)                   => :unfed
+  :imbalance(_)               => :imbalance
 }
 
 fn cite(lines: [Int]) -> Text {
   "{if lines.size == 1 { "line" } else { "lines" }} {lines.map(line => "{line}").join(", ")}"
+}
+
+fn Imbalance.describe(self, layout: Grid) -> Text {
+  from = if @split is some(end) { "the split at {end.describe(layout)}" } else { "the inlets" }
+  to = if @merge is some(end) { "the merge at {end.describe(layout)}" } else { "the outlets" }
+  longer = "{@longer.length} tubes by {layout.name(@longer.end.tube)}"
+  shorter = "{@shorter.length} by {layout.name(@shorter.end.tube)}"
+  "from {from} to {to}, it's {longer} but {shorter}"
 }
 
 pub fn Fault.describe(self, design: Coil) -> Text {
@@ -72,5 +89,6 @@ pub fn Fault.describe(self, design: Coil) -> Text {
       "flow leaves {end.describe(layout)}, but the connection there only leads in (line {line})"
     :dead_end(tubes) => "no outlet can be reached from {layout.names(tubes)}"
     :unfed(tubes) => "no inlet feeds {layout.names(tubes)}"
+    :imbalance(imbalance) => imbalance.describe(layout)
   }
 }
