@@ -5,27 +5,30 @@ import ./coil { Coil, Face }
 import ./collisions
 import ./ends
 import ./faults { Fault }
-import ./flow
+import ./flow { Flow }
 import ./paths
 import ./stock
 
-// A coil passes if this finds nothing.
-pub fn find_faults(design: Coil) -> List<Fault> {
-  claim if result.is_empty() {
+pub data Findings { flow: Flow, faults: List<Fault> }
+
+pub fn Findings.passes(self) -> Bool { @faults.is_empty() }
+
+pub fn examine(design: Coil) -> Findings {
+  claim if result.passes() {
     every tube in 0..design.grid.tube_count() { ends.has_right_ends(design, tube) }
   }
 
-  claim if result.is_empty() {
+  claim if result.passes() {
     every connection in design.connections {
       every branch in connection.branches { stock.is_stocked(design, connection.stem, branch) }
     }
   }
 
-  claim if result.is_empty() {
+  claim if result.passes() {
     every face: Face { collisions.has_no_collision(design, face) }
   }
 
-  claim if result.is_empty() {
+  claim if result.passes() {
     every tube in 0..design.grid.tube_count() {
       design.unused.has(tube) or flow.lies_on_path(design, tube)
     }
@@ -38,5 +41,5 @@ pub fn find_faults(design: Coil) -> List<Fault> {
   found.append(paths.find_faults(design, traced))
   found.append(balance.find_faults(design, traced))
   if design.unused.size == design.grid.tube_count() { found.push(:no_tubes_used) }
-  found
+  Findings { flow: traced, faults: found }
 }

@@ -33,10 +33,10 @@ fn main() -> u8 {
     )
   }
 
-  faults = check.find_faults(coil)
-  io.write_stdout(report.write(coil, faults)) catch e {
+  findings = check.examine(coil)
+  io.write_stdout(report.write(coil, findings)) catch e {
     return io.report(not_checked, "coilcheck: the report is incomplete: {e}")
   }
 
-  if faults.is_empty() { passed } else { has_faults }
+  if findings.passes() { passed } else { has_faults }
 }

@@ -12,6 +12,7 @@ test "a sound coil passes, from a file or from standard input" with scenarios {
     outcome = run_command("a.coil")
     expect outcome.exit_code == 0 and outcome.stderr == ""
     expect outcome.stdout.starts_with("Coil: 1 row of 2 tubes, 0 unused\n")
+    expect outcome.stdout.contains("Circuit 1\n  front inlet > A1 A2 > front outlet (2 tubes)\n")
     expect outcome.stdout.ends_with("\nPASS\n")
     expect run_command("-", input: design_text(1, 2, hairpin)) == outcome
   })

@@ -1,5 +1,7 @@
 // Lays out what the command prints.
 
+import ./check { Findings }
+import ./circuits
 import ./coil { Coil }
 import ./faults { Fault }
 
@@ -18,13 +20,13 @@ fn fault_list(design: Coil, found: [Fault]) -> Text {
   text
 }
 
-pub fn write(design: Coil, found: [Fault]) -> Text {
-  var sections: List<Text> = [heading(design)]
-  if found.is_empty() {
+pub fn write(design: Coil, findings: Findings) -> Text {
+  var sections: List<Text> = [heading(design), circuits.list(design, findings.flow)]
+  if findings.passes() {
     sections.push("PASS\n")
   } else {
-    sections.push(fault_list(design, found))
-    sections.push("FAIL: {found.size.with_noun("fault")}\n")
+    sections.push(fault_list(design, findings.faults))
+    sections.push("FAIL: {findings.faults.size.with_noun("fault")}\n")
   }
 
   sections.join("\n")

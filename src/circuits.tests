@@ -1,0 +1,42 @@
+import ./samples { coil_of }
+
+fn listing(lines: Str) -> List<Text> {
+  sample = coil_of(2, 4, lines)
+  list(sample, flow.follow(sample)).lines().map(line => copy line)
+}
+
+expect listing("front outlet A1") == ["No circuits, since there's no inlet"]
+
+test "circuits are numbered in the order of their inlets" {
+  expect listing("back inlet B1; front outlet B1; front inlet A2; back bend A1 A2; front outlet A1")
+    == [
+      "Circuit 1",
+      "  back inlet > B1 > front outlet (1 tube)",
+      "Circuit 2",
+      "  front inlet > A2 A1 > front outlet (2 tubes)",
+    ]
+}
+
+test "a merge is listed after both of its branches" {
+  branches = "back split A1 to A2 B1; front bend B1 B2; back bend B2 B3; front merge A2 B3 to A3"
+  expect listing("front inlet A1; {branches}; back outlet A3") == [
+    "Circuit 1",
+    "  front inlet > A1 > splits to A2 B1 (1 tube)",
+    "  A2 > into A3 (1 tube)",
+    "  B1 B2 B3 > into A3 (3 tubes)",
+    "  A3 > back outlet (1 tube)",
+  ]
+}
+
+test "a broken circuit is followed as far as it goes" {
+  expect listing("front inlet A1; back bend A1 A2")
+    == ["Circuit 1", "  front inlet > A1 A2 > goes no further (2 tubes)"]
+}
+
+test "a loop is followed once" {
+  expect listing("front inlet A1; back bend A1 A2; front bend A2 A1; back outlet A1") == [
+    "Circuit 1",
+    "  front inlet > A1 > back outlet, and into A2 (1 tube)",
+    "  A2 > into A1 (1 tube)",
+  ]
+}
