@@ -17,4 +17,4 @@
 4. A bend passes only if a stocked size spans its two tubes.
 5. A coil never passes if two connections need the same space on a face.
 6. A coil never passes if one way through it is much longer than another.
-7. A sound coil passes, and every fault that's listed is marked on the drawing.
+7. A sound coil passes, and every fault at a tube is marked on the drawing.

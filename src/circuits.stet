@@ -34,6 +34,8 @@ fn runs(traced: Flow) -> List<Run> {
   inlets = Set.of(traced.inlets)
   outlets = Set.of(traced.outlets)
   is_start = run_starts(traced, outlets)
+
+  // allow(slow-guard): checking the inlets once costs less than the search does.
   order = traced.graph.with_sorted_edges((a, b) => a > b).postorder(traced.inlets.reversed())
   order.reversed().filter(pass => is_start[pass]).map(first => {
     var last = Int(first), tubes: List<Tube> = [End.from_number(first).tube]

@@ -60,6 +60,10 @@ pub fn Connection.pieces(self) -> List<Piece> {
   if @branches.is_empty() { [@piece_to(@stem)] } else { @branches.map(tube => @piece_to(tube)) }
 }
 
+pub fn Piece.ends(self) -> List<End> {
+  [End { tube: @from, face: @face }, End { tube: @to, face: @face }]
+}
+
 pub fn Piece.describe(self, grid: Grid) -> Text {
   what = match @fitting {
     :inlet | :outlet => "{@fitting.name} {grid.name(@from)}"

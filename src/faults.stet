@@ -1,6 +1,6 @@
 // What can be wrong with a coil, and how each fault is put into words.
 
-import ./coil { Coil, End, Piece }
+import ./coil { Coil, End, Face, Piece }
 import ./grid { Grid, Tube }
 
 // A branch is known by its end at the split or the merge, and its length is in tubes.
@@ -24,20 +24,21 @@ pub type Fault =
   | unfed(List<Tube>)
   | imbalance(Imbalance)
 
-pub table Kind  | title: Str {
-  empty         | "empty coil"
-  forgotten     | "forgotten tube"
-  open_end      | "open end"
-  crowded_end   | "crowded end"
-  not_unused    | "unused tube in use"
-  no_size       | "no stocked size"
-  collision     | "collision"
-  sealed_loop   | "sealed loop"
-  recirculation | "recirculation"
-  opposed_flow  | "opposed flow"
-  dead_end      | "dead end"
-  unfed         | "no supply"
-  imbalance     | "imbalance"
+// The letter marks a fault on the drawing. Faults are listed in this order, causes before effects.
+pub table Kind  | letter: Str | title: Str {
+  empty         | "E"         | "empty coil"
+  forgotten     | "F"         | "forgotten tube"
+  open_end      | "O"         | "open end"
+  crowded_end   | "C"         | "crowded end"
+  not_unused    | "U"         | "unused tube in use"
+  no_size       | "S"         | "no stocked size"
+  collision     | "X"         | "collision"
+  sealed_loop   | "L"         | "sealed loop"
+  recirculation | "R"         | "recirculation"
+  opposed_flow  | "W"         | "opposed flow"
+  dead_end      | "D"         | "dead end"
+  unfed         | "N"         | "no supply"
+  imbalance     | "B"         | "imbalance"
 }
 
 pub table Fault.kind(self) -> Kind {
@@ -54,6 +55,25 @@ pub table Fault.kind(self) -> Kind {
   :dead_end(_)                => :dead_end
   :unfed(_)                   => :unfed
   :imbalance(_)               => :imbalance
+}
+
+fn both_ends(tube: Tube) -> List<End> { Face.all.map(face => End { tube, face }) }
+
+// Where to mark the fault on the drawing.
+pub fn Fault.places(self) -> List<End> {
+  match self {
+    :no_tubes_used => []
+    :forgotten_tube(tube) => both_ends(tube)
+    :open_end(end)
+      | :crowded_end(end, _)
+      | :unused_but_connected(end, _)
+      | :opposed_flow(end, _) => [end]
+    :no_stocked_size(piece) => piece.ends()
+    :collision(a, b) => a.ends() + b.ends()
+    :sealed_loop(tubes) | :recirculation(tubes) | :dead_end(tubes) | :unfed(tubes) =>
+      tubes.flat_map(both_ends)
+    :imbalance(imbalance) => [imbalance.shorter.end, imbalance.longer.end]
+  }
 }
 
 fn cite(lines: [Int]) -> Text {

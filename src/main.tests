@@ -56,3 +56,18 @@ test "a design that can't be read is neither passed nor failed" with scenarios {
     expect run_command("").exit_code == 2
   })
 }
+
+const condenser: [u8] = embed "../examples/condenser.coil"
+const condenser_report: [u8] = embed "../examples/condenser.out"
+const faulty: [u8] = embed "../examples/faulty.coil"
+const faulty_report: [u8] = embed "../examples/faulty.out"
+
+test "the examples give their reports" with scenarios {
+  with_tool(() => {
+    write_file("condenser.coil", condenser)
+    write_file("faulty.coil", faulty)
+    expect run_command("condenser.coil") == CommandResult { stdout: condenser_report.utf8_lossy() }
+    expect run_command("faulty.coil")
+      == CommandResult { exit_code: 1, stdout: faulty_report.utf8_lossy() }
+  })
+}

@@ -3,6 +3,7 @@
 import ./check { Findings }
 import ./circuits
 import ./coil { Coil }
+import ./drawing
 import ./faults { Fault }
 
 fn heading(design: Coil) -> Text {
@@ -14,7 +15,7 @@ fn heading(design: Coil) -> Text {
 fn fault_list(design: Coil, found: [Fault]) -> Text {
   var text = "Faults\n"
   for fault in found.sorted_by(each_fault => Int(each_fault.kind())) {
-    text.add("  {fault.kind().title}: {fault.describe(design)}\n")
+    text.add("  [{fault.kind().letter}] {fault.kind().title}: {fault.describe(design)}\n")
   }
 
   text
@@ -22,6 +23,12 @@ fn fault_list(design: Coil, found: [Fault]) -> Text {
 
 pub fn write(design: Coil, findings: Findings) -> Text {
   var sections: List<Text> = [heading(design), circuits.list(design, findings.flow)]
+  sections.push("Front face\n" + drawing.draw(design, findings.faults, :front))
+  sections.push(
+    "Back face, as seen through the coil from the front\n"
+      + drawing.draw(design, findings.faults, :back)
+  )
+  sections.push("{drawing.legend}\n")
   if findings.passes() {
     sections.push("PASS\n")
   } else {
