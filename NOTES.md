@@ -18,3 +18,18 @@
 5. A coil never passes if two connections need the same space on a face.
 6. A coil never passes if one way through it is much longer than another.
 7. A sound coil passes, and every fault at a tube is marked on the drawing.
+
+## Other rules
+- Every tube that isn't listed as `unused` is a used tube.
+- Branches are measured from where they part to where they all meet again, or to their outlets. Those
+  that merge are measured back to where they parted, or to their inlets. All the inlets are taken to
+  share one supply, so separate circuits are compared too.
+- Only tubes that are on a path count toward a length. No lengths are compared while the coil has a
+  crowded end or a recirculation on a path, since its branches aren't defined then.
+- Recirculation is a fault even if each tube in the loop also lies on a path.
+- Flow is followed through every connection as it's written, even at a crowded end or an unused tube.
+- A bend is as wide as a tube. It may touch another connection, or pass over an unused tube.
+- Every bend that collides is named, but a pair is left out if both of its bends have been named.
+- A design is refused, with its first mistake only, if it names a tube that isn't in the grid, names
+  one twice in a line, repeats a setting, or has tubes so fat that they overlap.
+- Tube names may be in either case. Keywords are in lower case.

@@ -1,3 +1,129 @@
 # coilcheck
 
-Checks the circuits of a cooling coil. SPEC.md says what it's for.
+Checks the circuits of a cooling coil before it goes to the factory. It follows the refrigerant
+through every tube, bend, split and merge, lists the faults, and marks them on a drawing of each face.
+
+    stet build
+    tmp/main examples/condenser.coil    # passes
+    tmp/main examples/faulty.coil       # has seven faults
+
+Give `-` to read standard input. The exit code is 0 if the coil passes, 1 if it has faults, and 2 if
+the design can't be read or the report can't be written.
+
+## Writing a design
+
+```
+# A condenser with two circuits, which merge for the last two tubes.
+rows 2
+tubes-per-row 6
+tube-pitch 25.4
+row-pitch 22
+diameter 9.52
+stock 25.4 50.8
+unused A6 B6
+
+front inlet A1
+back bend A1 A2
+front bend A2 B1
+back bend B1 B2
+
+front inlet A5
+back bend A5 B5
+front bend B5 B4
+back bend B4 A4
+
+front merge B2 A4 to B3
+back bend B3 A3
+front outlet A3
+```
+
+Rows are lettered from A, and the tubes in each are numbered from 1. Lines may come in any order, and
+`#` begins a comment. Lengths are in millimeters, with up to three decimals. A grid may have up to
+1,000 rows of 1,000 tubes, and a length may be up to 1,000 mm.
+
+| Line | Meaning |
+|-|-|
+| `rows N`, `tubes-per-row N` | The size of the grid. Required. |
+| `tube-pitch MM`, `row-pitch MM` | The distance between centers along a row, and between rows. Required. |
+| `diameter MM` | The outside diameter of the tubes and bends. Required. |
+| `shifted even` or `odd` | Which rows sit half a pitch further along: B, D and so on (`even`, the default), or A, C and so on. |
+| `stock MM ...` | The sizes of bend in stock, from center to center. May be repeated. |
+| `tolerance MM` | How far a size may be from the distance that it spans. The default is 0.1. |
+| `max-imbalance N%` | How much longer one branch may be than another. The default is 25%. |
+| `unused TUBE ...` | Tubes that are left out on purpose. May be repeated. |
+| `FACE inlet TUBE`, `FACE outlet TUBE` | Where refrigerant enters or leaves. FACE is `front` or `back`. |
+| `FACE bend TUBE TUBE` | A U-bend. The order of its tubes doesn't matter. |
+| `FACE split TUBE to TUBE TUBE ...` | Flow leaves one tube, and enters two or more. |
+| `FACE merge TUBE TUBE ... to TUBE` | Flow leaves two or more tubes, and enters one. |
+
+## Reading the report
+
+It lists the circuits, draws the two faces, and then lists the faults. This is how it ends for
+examples/faulty.coil:
+
+```
+Back face, as seen through the coil from the front
+    1     2     3     4     5     6
+A   o[SX] o[X]  o     o[D]  o[L]  o[L]
+      \--/       \     \     \     \
+        /\--      \     \     \     \
+B      o[X] \o[SX] o     o[D]  o[L]  o[L]
+
+
+C   o-----o     .     .     .     o[F]
+       1     2     3     4     5     6
+
+o tube   . unused   > inlet   < outlet   Y split or merge   [ ] faults
+
+Faults
+  [F] forgotten tube: C6 has no connections, and isn't listed as unused
+  [O] open end: front B4 has no connection
+  [S] no stocked size: back bend A1 B2 (line 11) spans 43.996 mm
+  [X] collision: back bend A1 B2 (line 11) runs into bend B1 A2 (line 15)
+  [L] sealed loop: nothing leads into or out of A5 A6 B5 B6
+  [D] dead end: no outlet can be reached from A4 B4
+  [B] imbalance: from the inlets to the outlets, it's 6 tubes by A1 but 2 by A3
+
+FAIL: 7 faults
+```
+
+The numbers above a drawing line up with row A, and those below with row B. A face is drawn twelve
+tubes at a time. A mark such as `[O+]` stands for three or more kinds of fault at one tube.
+
+| Mark | Fault |
+|-|-|
+| F | A tube has no connections, and isn't listed as unused. |
+| O | One end of a tube is open. |
+| C | One end of a tube has several connections. |
+| U | A tube is listed as unused, but is connected. |
+| S | No stocked size spans a bend, or a leg of a split or a merge. |
+| X | A bend or a leg crosses another connection, or comes too close to it. |
+| L | Tubes form a sealed loop. |
+| R | Flow comes back to a tube that it has been through. |
+| W | Flow runs the wrong way into an inlet, a split or a merge. |
+| D | Flow enters these tubes, but reaches no outlet. |
+| N | No inlet feeds these tubes. |
+| B | Two circuits or branches are too unequal in length. |
+| E | Every tube is listed as unused. This one isn't drawn. |
+
+## What's proved, and what's tested
+
+These are proved of every design, once it has been read. If the coil passes:
+
+- Each used tube has exactly one connection at each end, and each unused tube has none.
+- Connections lead from an inlet to each used tube, and on from it to an outlet, with the flow always
+  leaving a tube on the opposite face. That the flow never comes back to a tube is only tested.
+- A stocked size spans each bend and each leg, within the tolerance, with no rounding.
+- No two bends, legs, inlets or outlets on a face meet the test for a collision. Gathering them, and
+  the geometry of that test, are only tested.
+
+The checks of the ends and of the sizes are also proved to find nothing in a coil that keeps their
+rules.
+
+The rest is only tested: reading a design, telling the kinds of fault apart, comparing lengths, the
+list of circuits, the drawing and the exit code. Paths and lengths are compared on random coils with
+a model that lists every path, and collisions with one that measures the gaps. Indexes and arithmetic
+are checked at run time wherever they aren't proved safe.
+
+A sound coil of a million tubes takes about two seconds. The time for collisions grows with the
+square of the number of long bends that overlap, so a tangle of 100,000 takes several seconds.
