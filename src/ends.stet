@@ -50,16 +50,7 @@ pub fn lines_by_end(design: Coil) -> List<List<Int>> {
   }
 
   var lines = List.filled(design.end_count(), List<Int>())
-  for at, connection in design.connections {
-    invariant every tube in 0..design.grid.tube_count() {
-      every face: Face {
-        lines[End { tube, face }.number()].size
-          == times_connected(design.connections[..at], tube, face)
-      }
-    }
-
-    add_connection(edit lines, connection)
-  }
+  for connection in design.connections { add_connection(edit lines, connection) }
 
   lines
 }

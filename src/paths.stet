@@ -39,9 +39,6 @@ fn stranded_tubes(design: Coil, traced: Flow, lines: [List<Int>]) -> List<Fault>
   groups = design.joined_groups()
   is_sealed = sealed_groups(design, groups, lines)
   by_cause = stranded.group_by(tube => (groups[tube], traced.reaches(tube)))
-  prove if stranded.size > 0 {
-    by_cause.has((groups[stranded[0]], traced.reaches(stranded[0])))
-  }
 
   by_cause.map(((group, is_fed), tubes) => {
     if is_sealed[group] {

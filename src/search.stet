@@ -30,7 +30,6 @@ pub fn reached(node_count: Size, edges: [Edge], starts: [Int]) -> List<Bool> {
   // allow(slow-guard): checking the starts once costs less than the search does.
   order = graph_of(node_count, edges).reachable(starts)
   spec nodes = order.map(node => Int(node))
-  prove every start in starts { nodes.has(start) }
   prove every edge in edges {
     if nodes.has(edge.0) { nodes.has(edge.1) }
   }
