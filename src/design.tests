@@ -1,3 +1,6 @@
+import random { Rng }
+import ./measures
+import ./random_designs { Written, random_grid, scattered, write_out }
 import ./samples { coil_of, design_text }
 
 fn complaint_about(text: Str) -> Text {
@@ -74,4 +77,45 @@ test "a number that's out of range is refused" {
 
 test "no line crashes the reader" (keyword: u8, fitting: Fitting?, words: List<Text>) {
   _ = complaint("{keywords[keyword % keywords.size]} {fitting?.name else ""} {words.join(" ")}")
+}
+
+fn random_side(edit rng: Rng) -> Int { rng.between(1, [2, 5, 30, 1000][rng.below(4)]) }
+
+fn random_file(edit rng: Rng) -> Written {
+  layout = random_grid(edit rng, random_side(edit rng), random_side(edit rng))
+  write_out(edit rng, scattered(edit rng, layout, rng.below(20)))
+}
+
+test "every line reaches the checks as it was written" (seed: u64) {
+  var rng = random.new(seed)
+  written = random_file(edit rng)
+  found = parse(written.text)
+
+  // The lines were shuffled, and the order of the stock means nothing.
+  expect Coil { ..found, stock: found.stock.sorted() }
+    == Coil { ..written.design, stock: written.design.stock.sorted() }
+}
+
+test "a stray word is refused at its line, wherever it stands" (seed: u64) {
+  var rng = random.new(seed)
+  lines = random_file(edit rng).text.lines().map(line => copy line)
+  for at, line in lines {
+    words = line.cut('#').0.words().list()
+    cut = rng.between(0, words.size)
+    stray =
+      "{words[..cut].join(" ")} {["oops", "to", "A0", "-1"][rng.below(4)]} {words[cut..].join(" ")}"
+    damaged = lines[..at] + [stray] + lines[at + 1..]
+    expect complaint_about(damaged.join("\n")).starts_with("{at + 1}: ")
+  }
+}
+
+test "tubes may touch on any grid, but not overlap" (seed: u64) {
+  var rng = random.new(seed)
+  sample = random_file(edit rng).design
+  widest = measures.widest_tube(sample.grid)
+  for diameter in widest..=min(widest + 1, 1_000_000) {
+    text = write_out(edit rng, Coil { ..sample, grid: Grid { ..sample.grid, diameter } }).text
+    verdict = if diameter == widest { "accepted" } else { "small enough to keep the tubes apart" }
+    expect complaint_about(text).contains(verdict)
+  }
 }

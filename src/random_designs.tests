@@ -1,0 +1,165 @@
+// Draws designs at random, and writes them out in the many ways that README.md allows.
+
+import random { Rng }
+import ./coil { Coil, Connection, Face, Fitting }
+import ./grid { Grid, ShiftedRows, Tube }
+import ./measures
+
+// Round lengths make exact ties, and tiny ones show any rounding.
+fn random_pitch(edit rng: Rng) -> Int {
+  match rng.below(5) {
+    0 => rng.between(1, 12)
+    1 => rng.between(1, 1_000_000)
+    2 => 5000 * rng.between(1, 8)
+    else => rng.between(10_000, 40_000)
+  }
+}
+
+pub fn random_grid(edit rng: Rng, rows: Int, tubes_per_row: Int) -> Grid {
+  thin = Grid {
+    rows,
+    tubes_per_row,
+    tube_pitch: random_pitch(edit rng),
+    row_pitch: random_pitch(edit rng),
+    diameter: 1,
+    shifted: ShiftedRows.all[rng.below(2)],
+  }
+
+  widest = measures.widest_tube(thin)
+  diameters = [widest, widest / 2, rng.between(1, widest), rng.between(1, widest)]
+  Grid { ..thin, diameter: max(diameters[rng.below(4)], 1) }
+}
+
+// Up to `count` different tubes.
+fn random_tubes(edit rng: Rng, layout: Grid, count: Int) -> List<Tube> {
+  Set.of(List.filled_by(count, _ => Tube(rng.below(layout.rows * layout.tubes_per_row)))).keys()
+}
+
+fn random_connection(edit rng: Rng, layout: Grid, line: Int) -> Connection {
+  tubes = random_tubes(edit rng, layout, [1, 2, 2, 3, 4][rng.below(5)])
+  fittings: List<Fitting> = match tubes.size {
+    1 => [:inlet, :outlet]
+    2 => [:bend]
+    else => [:split, :merge]
+  }
+
+  Connection {
+    face: Face.all[rng.below(2)],
+    fitting: fittings[rng.below(fittings.size)],
+    stem: tubes[0],
+    branches: copy tubes[1..],
+    line,
+  }
+}
+
+// A design that can be read, but whose connections are scattered with no thought for the flow.
+pub fn scattered(edit rng: Rng, layout: Grid, connection_count: Int) -> Coil {
+  Coil {
+    grid: layout,
+    stock: List.filled_by(rng.below(5), _ => random_pitch(edit rng)),
+    tolerance: [0, 100, random_pitch(edit rng)][rng.below(3)],
+    max_imbalance: [0, 25, rng.below(1000)][rng.below(3)],
+    unused: Set.of(random_tubes(edit rng, layout, rng.below(5))),
+    connections: List.filled_by(
+      connection_count,
+      at => random_connection(edit rng, layout, at + 1),
+    ),
+  }
+}
+
+pub fn tube_name(layout: Grid, tube: Int) -> Text {
+  alphabet = "ABCDEFGHIJKLMNOPQRSTUVWXYZ"
+  row = tube / layout.tubes_per_row
+  letters: List<Int> = if row < 26 {
+    [row]
+  } else if row < 702 {
+    [(row - 26) / 26, row % 26]
+  } else {
+    [0, (row - 702) / 26, row % 26]
+  }
+
+  "{letters.map(at => alphabet[at..at + 1]).join("")}{tube % layout.tubes_per_row + 1}"
+}
+
+fn write_tubes(edit rng: Rng, layout: Grid, tubes: [Tube]) -> Text {
+  tubes
+    .map(tube => tube_name(layout, tube))
+    .map(name => if rng.chance(0.3) { name.lower_ascii() } else { copy name })
+    .join(" ")
+}
+
+fn write_length(edit rng: Rng, micrometers: Int) -> Text {
+  full = "{micrometers / 1000}.{(micrometers % 1000).zero_pad(3)}"
+  if rng.chance(0.3) { full } else { full.without_trailing_zeros() }
+}
+
+fn write_connection(edit rng: Rng, layout: Grid, connection: Connection) -> Text {
+  stem = write_tubes(edit rng, layout, [connection.stem])
+  branches = write_tubes(edit rng, layout, connection.branches)
+  tubes = match connection.fitting {
+    :inlet | :outlet | :bend => "{stem} {branches}"
+    :split => "{stem} to {branches}"
+    :merge => "{branches} to {stem}"
+  }
+
+  "{connection.face.name} {connection.fitting.name} {tubes}"
+}
+
+// A setting that has its default is sometimes left out.
+fn write_settings(edit rng: Rng, design: Coil) -> List<Text> {
+  layout = design.grid
+  var lines: List<Text> = [
+    "rows {layout.rows}",
+    "tubes-per-row {layout.tubes_per_row}",
+    "tube-pitch {write_length(edit rng, layout.tube_pitch)}",
+    "row-pitch {write_length(edit rng, layout.row_pitch)}",
+    "diameter {write_length(edit rng, layout.diameter)}",
+  ]
+
+  if layout.shifted is :odd or rng.chance(0.5) { lines.push("shifted {layout.shifted.name}") }
+  if design.tolerance != 100 or rng.chance(0.5) {
+    lines.push("tolerance {write_length(edit rng, design.tolerance)}")
+  }
+
+  if design.max_imbalance != 25 or rng.chance(0.5) {
+    lines.push("max-imbalance {design.max_imbalance}%")
+  }
+
+  for sizes in design.stock.chunks(rng.between(1, 3)) {
+    lines.push("stock {sizes.map(size => write_length(edit rng, size)).join(" ")}")
+  }
+
+  for tubes in design.unused.keys().chunks(rng.between(1, 3)) {
+    lines.push("unused {write_tubes(edit rng, layout, tubes)}")
+  }
+
+  lines
+}
+
+// `design` is what the text says. Its connections are in the order of their lines, and know them.
+pub data Written { text: Text, design: Coil }
+
+pub fn write_out(edit rng: Rng, design: Coil) -> Written {
+  var statements = List<(Text, Connection?)>()
+  for setting in write_settings(edit rng, design) { statements.push((setting, none)) }
+  for connection in design.connections {
+    statements.push((write_connection(edit rng, design.grid, connection), connection))
+  }
+
+  rng.shuffle(edit statements)
+  var lines = List<Text>(), connections = List<Connection>()
+  for (words, meaning) in statements {
+    while rng.chance(0.2) {
+      lines.push(["", " \t", "# front inlet A1", "#rows 7 °"][rng.below(4)])
+    }
+
+    spaced = words.replace(" ", [" ", "\t", "  "][rng.below(3)])
+    lines.push(["", " "][rng.below(2)] + spaced + ["", "", " ", "#A1", " # a # b"][rng.below(5)])
+    if meaning is some(connection) {
+      connections.push(Connection { ..connection, line: lines.size })
+    }
+  }
+
+  if rng.chance(0.5) { lines.push("") }
+  Written { text: lines.join(["\n", "\r\n"][rng.below(2)]), design: Coil { ..design, connections } }
+}
