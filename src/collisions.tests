@@ -1,6 +1,8 @@
 import random
 import ./coil { Connection }
 import ./grid { Grid }
+import ./measures { Strip }
+import ./random_designs { random_grid, scattered }
 import ./samples { coil_of, faults_in }
 
 fn is_clear(lines: Str) -> Bool { faults_in(3, 5, lines, find_faults).is_empty() }
@@ -31,6 +33,13 @@ test "a bend may just touch what it passes" {
   sample = coil_of(3, 5, "front bend A2 C2; front inlet B1")
   expect find_faults(Coil { ..sample, grid: Grid { ..sample.grid, diameter: 12_700 } }).is_empty()
   expect find_faults(Coil { ..sample, grid: Grid { ..sample.grid, diameter: 12_701 } }).size == 1
+}
+
+// The gap is 13.9999997 micrometers.
+test "a bend that's too close by a hair collides" {
+  sample = coil_of(3, 3, "front split A3 to A1 C1")
+  flat = Grid { ..sample.grid, tube_pitch: 33_008, row_pitch: 7, diameter: 14 }
+  expect find_faults(Coil { ..sample, grid: flat }).size == 1
 }
 
 test "the largest grid doesn't overflow" {
@@ -84,4 +93,58 @@ test "the bends that are named are those that the model finds too close" (
     is_named = found.any(fault => fault is :collision(a, b) and (a.line == i or b.line == i))
     expect is_named == bends.any(other => other != bend and model_gap(bend, other) < 9.52)
   }
+}
+
+fn strip_of(piece: Piece) -> Strip {
+  Strip { face: piece.face, from: piece.from, to: piece.to, line: piece.line }
+}
+
+// Returns how many pieces collide.
+fn compare_with_model(design: Coil) -> Int {
+  var named = Set<Strip>()
+  for fault in find_faults(design) {
+    :collision(a, b) = fault else panic("it only looks for collisions")
+    expect measures.overlap(design.grid, strip_of(a), strip_of(b))
+    expect not (named.has(strip_of(a)) and named.has(strip_of(b)))
+    named.extend([strip_of(a), strip_of(b)])
+  }
+
+  expect named == Set.of(measures.colliding(design))
+  named.size
+}
+
+test "inlets, outlets, bends and legs collide as the model says, on any grid" (seed: u64) {
+  var rng = random.new(seed)
+  for _ in 0..10 {
+    layout = random_grid(edit rng, rng.between(1, 6), rng.between(1, 8))
+    _ = compare_with_model(scattered(edit rng, layout, rng.between(1, 8)))
+  }
+}
+
+test "every two pieces of a small grid collide as the model says" {
+  layout = Grid {
+    ..coil_of(3, 3, "").grid,
+    diameter: each(9_520, 12_700, 12_701, 22_000, 22_001),
+    shifted: each(:odd, :even),
+  }
+
+  var pieces = List<Connection>()
+  for stem in 0..9 {
+    stub = Connection { face: :front, fitting: :inlet, stem, branches: [], line: 1 }
+    pieces.push(stub)
+    for branch in 0..stem {
+      pieces.push(Connection { ..stub, fitting: :bend, branches: [branch] })
+    }
+  }
+
+  empty = Coil { ..coil_of(3, 3, ""), grid: layout }
+  var collision_count = 0
+  for at, a in pieces {
+    for b in pieces[..at] {
+      pair = Coil { ..empty, connections: [a, Connection { ..b, line: 2 }] }
+      if compare_with_model(pair) > 0 { collision_count += 1 }
+    }
+  }
+
+  expect collision_count >= 100
 }

@@ -1,20 +1,26 @@
-// A plain model of a face, which measures in floating point and in micrometers. It calls none of
-// the code that it checks.
+// A plain model of a face. It calls none of the code that it checks.
 
+import big { Integer }
+import ./coil { Coil, Face }
 import ./grid { Grid }
 
-pub fn center(layout: Grid, tube: Int) -> (F64, F64) {
+// In half micrometers.
+fn center(layout: Grid, tube: Int) -> (Int, Int) {
   (row, position) = (tube / layout.tubes_per_row, tube % layout.tubes_per_row)
   is_shifted = ((row + 1) % 2 == 0) == (layout.shifted is :even)
-  along = F64(position) + if is_shifted { 0.5 } else { 0.0 }
-  (along * F64(layout.tube_pitch), F64(row * layout.row_pitch))
+  (
+    2 * position * layout.tube_pitch + if is_shifted { layout.tube_pitch } else { 0 },
+    2 * row * layout.row_pitch,
+  )
 }
 
-fn distance(a: (F64, F64), b: (F64, F64)) -> F64 {
-  ((a.0 - b.0) * (a.0 - b.0) + (a.1 - b.1) * (a.1 - b.1)).sqrt()
-}
+fn minus(a: (Int, Int), b: (Int, Int)) -> (Int, Int) { (a.0 - b.0, a.1 - b.1) }
 
-pub fn span(layout: Grid, a: Int, b: Int) -> F64 { distance(center(layout, a), center(layout, b)) }
+// In micrometers.
+pub fn span(layout: Grid, a: Int, b: Int) -> F64 {
+  (x, y) = minus(center(layout, a), center(layout, b))
+  F64(x * x + y * y).sqrt() / 2.0
+}
 
 // The largest diameter that keeps the tubes apart. Four rows of four show every kind of neighbor.
 pub fn widest_tube(layout: Grid) -> Int {
@@ -27,4 +33,82 @@ pub fn widest_tube(layout: Grid) -> Int {
   }
 
   least.floor().to_int() else panic("a span is a number")
+}
+
+// What a bend or a leg covers. An inlet or an outlet goes from its tube to itself.
+pub data Strip { face: Face, from: Int, to: Int, line: Int }
+
+pub fn strips(design: Coil) -> List<Strip> {
+  var found = List<Strip>()
+  for connection in design.connections {
+    stem = connection.stem
+    stub = Strip { face: connection.face, from: stem, to: stem, line: connection.line }
+    if connection.fitting is :inlet | :outlet { found.push(stub) }
+    for branch in connection.branches { found.push(Strip { ..stub, to: branch }) }
+  }
+
+  found
+}
+
+// The point (x / scale, y / scale). Floats won't do, since on a flat grid a gap can be short of the
+// diameter by less than they round off.
+data Spot { x: Integer, y: Integer, scale: Integer }
+
+data Line { start: (Int, Int), step: (Int, Int) }
+
+fn Strip.center_line(self, layout: Grid) -> Line {
+  Line { start: center(layout, @from), step: minus(center(layout, @to), center(layout, @from)) }
+}
+
+// The spot that's `part / whole` of the way along the line, but never beyond its ends.
+fn Line.spot(self, part: Integer, whole: Integer) -> Spot {
+  if whole.sign() < 0 { return @spot(part.neg(), whole.neg()) }
+  (zero, one) = (Integer.from_int(0), Integer.from_int(1))
+  if whole.is_zero() or part.sign() < 0 { return @spot(zero, one) }
+  if part.compare(whole) > 0 { return @spot(one, one) }
+  Spot {
+    x: whole.mul_int(@start.0).add(part.mul_int(@step.0)),
+    y: whole.mul_int(@start.1).add(part.mul_int(@step.1)),
+    scale: whole,
+  }
+}
+
+fn Line.nearest(self, to: Spot) -> Spot {
+  (x, y) = (to.x.sub(to.scale.mul_int(@start.0)), to.y.sub(to.scale.mul_int(@start.1)))
+  along = x.mul_int(@step.0).add(y.mul_int(@step.1))
+  @spot(along, to.scale.mul_int(@step.0 * @step.0 + @step.1 * @step.1))
+}
+
+fn cross(a: (Int, Int), b: (Int, Int)) -> Integer { Integer.from_int(a.0 * b.1 - a.1 * b.0) }
+
+// Finds the closest two spots, by starting where the lines would meet and stepping over and back.
+fn is_too_close(layout: Grid, a: Strip, b: Strip) -> Bool {
+  (first, second) = (a.center_line(layout), b.center_line(layout))
+  meeting =
+    first.spot(cross(minus(second.start, first.start), second.step), cross(first.step, second.step))
+  there = second.nearest(meeting)
+  here = first.nearest(there)
+  x = here.x.mul(there.scale).sub(there.x.mul(here.scale))
+  y = here.y.mul(there.scale).sub(there.y.mul(here.scale))
+  width = here.scale.mul(there.scale).mul_int(2 * layout.diameter)
+  x.mul(x).add(y.mul(y)).compare(width.mul(width)) < 0
+}
+
+fn Strip.has(self, tube: Int) -> Bool { @from == tube or @to == tube }
+
+fn Strip.passes_over(self, layout: Grid, tube: Int) -> Bool {
+  not @has(tube) and is_too_close(layout, self, Strip { ..self, from: tube, to: tube })
+}
+
+// Strips that share a tube have to meet there, so they only collide at their other ends.
+pub fn overlap(layout: Grid, a: Strip, b: Strip) -> Bool {
+  if a.face != b.face { return false }
+  if not a.has(b.from) and not a.has(b.to) { return is_too_close(layout, a, b) }
+  [b.from, b.to].any(tube => a.passes_over(layout, tube))
+    or [a.from, a.to].any(tube => b.passes_over(layout, tube))
+}
+
+pub fn colliding(design: Coil) -> List<Strip> {
+  all = strips(design)
+  all.filter(a => all.any(b => overlap(design.grid, a, b)))
 }
