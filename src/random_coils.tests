@@ -1,0 +1,86 @@
+// Wires coils at random, soundly or with a few mistakes.
+
+import random { Rng }
+import ./coil { Coil, Connection, End, Face, Fitting }
+import ./grid { Tube }
+import ./samples { coil_of }
+
+// Builds a coil in the order of its flow, so that every tube is on a path.
+type Builder {
+  rng: Rng,
+  tube_count: Int = 0,
+  exits: List<End> = [],  // the ends where flow has left a tube, and has yet to be connected
+  connections: List<Connection> = [],
+}
+
+fn Builder.new_tube(edit self, entry: Face) -> Tube {
+  @exits.push(End { tube: @tube_count, face: if entry is :front { :back } else { :front } })
+  @tube_count += 1
+  @tube_count - 1
+}
+
+fn Builder.connect(edit self, face: Face, fitting: Fitting, stem: Tube, take branches: List<Tube>) {
+  @connections.push(Connection { face, fitting, stem, branches, line: @connections.size + 1 })
+}
+
+fn Builder.grow(edit self) {
+  face = Face.all[@rng.below(2)]
+  choice = @rng.below(10)
+  width = 2 + @rng.below(2)
+  @rng.shuffle(edit @exits)
+  waiting = @exits.filter(end => end.face == face).map(end => end.tube)
+  if @exits.is_empty() or choice == 0 { return @connect(face, :inlet, @new_tube(face), []) }
+  if waiting.is_empty() { return }
+
+  used = if choice >= 6 { waiting.first_items(width) } else { waiting.first_items(1) }
+  @exits.retain(end => not used.has(end.tube))
+  if used.size > 1 {
+    @connect(face, :merge, @new_tube(face), copy used)
+  } else if choice == 1 {
+    @connect(face, :outlet, used[0], [])
+  } else if choice <= 3 {
+    @connect(face, :split, used[0], List.filled_by(width, _ => @new_tube(face)))
+  } else {
+    @connect(face, :bend, used[0], [@new_tube(face)])
+  }
+}
+
+pub type Mistake = leave_out | wrong_face | repeat | swap_stems | turn_around
+pub type Mistakes = List<Mistake> where it.size <= 3
+
+fn Builder.make(edit self, mistake: Mistake) {
+  if @connections.is_empty() { return }
+  at = @rng.below(@connections.size)
+  other = @rng.below(@connections.size)
+  (a, b) = (@connections[at], @connections[other])
+  match mistake {
+    :leave_out => _ = @connections.remove(at)
+    :wrong_face => @connections[at].face = if a.face is :front { :back } else { :front }
+    :repeat => @connections.push(a)
+    :swap_stems => if not a.branches.has(b.stem) and not b.branches.has(a.stem) {
+      @connections[at].stem = b.stem
+      @connections[other].stem = a.stem
+    }
+    :turn_around => @connections[at].fitting = turned_around(a.fitting)
+  }
+}
+
+table turned_around(fitting: Fitting) -> Fitting {
+  :inlet  => :outlet
+  :outlet => :inlet
+  :bend   => :bend
+  :split  => :merge
+  :merge  => :split
+}
+
+pub fn random_coil(seed: u64, mistakes: [Mistake]) -> Coil {
+  var builder = Builder { rng: random.new(seed) }
+  for _ in 0..=builder.rng.below(24) { builder.grow() }
+  for end in copy builder.exits { builder.connect(end.face, :outlet, end.tube, []) }
+  for mistake in mistakes { builder.make(mistake) }
+  limit = [0, 25, 50, 100, 300][builder.rng.below(5)]
+  Coil {
+    ..coil_of(1, builder.tube_count, "max-imbalance {limit}"),
+    connections: builder.connections,
+  }
+}
