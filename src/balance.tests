@@ -1,3 +1,5 @@
+import ./model { Fork }
+import ./random_coils { Mistakes, random_coil }
 import ./samples { faults_in }
 
 // The bends that lead along a row from its first tube, which is entered at the front.
@@ -69,4 +71,79 @@ test "the ways through a coil aren't counted one by one" {
   )
   lines = "front inlet A1; {diamonds.join("; ")}; back outlet A41"
   expect faults_in(3, 41, lines, sample => find_faults(sample, flow.follow(sample))).is_empty()
+}
+
+// Whether it names two of the fork's branches, by the least length of one and the most of the
+// other.
+fn Imbalance.is_measured_in(self, fork: Fork) -> Bool {
+  by_shorter = fork.ways.filter(way => way[0] == @shorter.end.tube).map(way => way.size)
+  by_longer = fork.ways.filter(way => way[0] == @longer.end.tube).map(way => way.size)
+  @shorter.end.tube != @longer.end.tube
+    and by_shorter.min() == @shorter.length
+    and by_longer.max() == @longer.length
+}
+
+fn Imbalance.limits(self) -> (Int?, Int?) {
+  (@split.map(end => Int(end.tube)), @merge.map(end => Int(end.tube)))
+}
+
+// Returns the imbalances.
+fn compare_with_model(design: Coil) -> List<Imbalance> {
+  found = find_faults(design, flow.follow(design)).map(fault => {
+    :imbalance(imbalance) = fault else panic("it only looks for imbalances")
+    imbalance
+  })
+
+  entries = model.live_entries(design)
+  is_crowded = any number in 0..design.end_count() {
+    model.connections_at(design, End.from_number(number)) > 1
+  }
+
+  if is_crowded or entries.any(entry => model.comes_back(design, entry)) {
+    expect found.is_empty()
+    return found
+  }
+
+  paths = model.model_of(design).paths
+  splits = model.uneven_forks(paths, design.max_imbalance)
+  merges = model.uneven_forks(paths.map(path => path.reversed()), design.max_imbalance)
+  expected = Set.of(
+    splits.map(fork => (fork.start, fork.meeting)) + merges.map(fork => (fork.meeting, fork.start))
+  )
+  expect Set.of(found.map(imbalance => imbalance.limits())) == expected
+  expect found.size == expected.size
+
+  exits = entries.map(entry => entry.opposite())
+  for imbalance in found {
+    Imbalance { split, merge, shorter, longer } = imbalance
+    expect longer.length * 100 > shorter.length * (100 + design.max_imbalance)
+    if split is some(end) { expect exits.has(end) }
+    if merge is some(end) { expect entries.has(end) }
+    if splits.first_where(fork => (fork.start, fork.meeting) == imbalance.limits()) is some(fork) {
+      expect imbalance.is_measured_in(fork) and entries.has(shorter.end) and entries.has(longer.end)
+    } else {
+      expect merges.any(
+        fork => (fork.meeting, fork.start) == imbalance.limits() and imbalance.is_measured_in(fork)
+      )
+      expect exits.has(shorter.end) and exits.has(longer.end)
+    }
+  }
+
+  found
+}
+
+test "imbalances have the model's places, branches and lengths" (seed: u64, mistakes: Mistakes) {
+  _ = compare_with_model(random_coil(seed, []))
+  _ = compare_with_model(random_coil(seed, mistakes))
+}
+
+test "the random coils have imbalances with and without a split, and a merge" {
+  var shapes = Map<(Bool, Bool), Int>()
+  for seed in 0..1000 {
+    for imbalance in compare_with_model(random_coil(u64(seed), [])) {
+      shapes.increment((imbalance.split is none, imbalance.merge is none))
+    }
+  }
+
+  expect shapes.size == 4 and shapes.all((_, count) => count >= 20)
 }

@@ -1,6 +1,6 @@
 // A plain model of the flow, which lists every way through a coil, one by one.
 
-import ./coil { Coil, Face }
+import ./coil { Coil, End, Face }
 
 // What the model finds. A path lists its tubes, from an inlet to an outlet.
 pub data Model { paths: List<List<Int>> = [], has_loop: Bool = false }
@@ -60,13 +60,82 @@ fn part_unevenly(ways: [List<Int>], limit: Int) -> Bool {
   false
 }
 
-fn has_uneven_fork(paths: [List<Int>], limit: Int) -> Bool {
-  part_unevenly(paths, limit) or Set.of(paths.flat_map(path => copy path)).any(tube => {
-    part_unevenly(paths.filter_map(path => copy path[(try path.find(tube)) + 1..]), limit)
-  })
+pub fn is_balanced(design: Coil, model: Model) -> Bool {
+  uneven_forks(model.paths, design.max_imbalance).is_empty()
+    and uneven_forks(model.paths.map(path => path.reversed()), design.max_imbalance).is_empty()
 }
 
-pub fn is_balanced(design: Coil, model: Model) -> Bool {
-  not has_uneven_fork(model.paths, design.max_imbalance)
-    and not has_uneven_fork(model.paths.map(path => path.reversed()), design.max_imbalance)
+// The ends where flow enters its next tubes, after it has entered this one.
+pub fn next_entries(design: Coil, entry: End) -> List<End> {
+  var found = List<End>()
+  for connection in design.connections {
+    face = connection.face
+    if face == entry.face { continue }
+    if connection.stem == entry.tube and connection.fitting is :bend | :split {
+      for tube in connection.branches { found.push(End { tube, face }) }
+    }
+
+    if connection.branches.has(entry.tube) and connection.fitting is :bend | :merge {
+      found.push(End { tube: connection.stem, face })
+    }
+  }
+
+  found
+}
+
+// These ends, and all the others where their flow goes on to enter a tube.
+pub fn downstream(design: Coil, starts: [End]) -> List<End> {
+  var found = Set.of(starts).keys(), at = 0
+  while at < found.size {
+    for next in next_entries(design, found[at]) { found.push_unique(next) }
+    at += 1
+  }
+
+  found
+}
+
+pub fn fed_entries(design: Coil) -> List<End> {
+  inlets = design.connections.filter(connection => connection.fitting is :inlet)
+  downstream(design, inlets.map(inlet => End { tube: inlet.stem, face: inlet.face }))
+}
+
+pub fn leaves_by_outlet(design: Coil, entry: End) -> Bool {
+  design.connections.any(
+    c => c.fitting is :outlet and c.stem == entry.tube and c.face != entry.face
+  )
+}
+
+pub fn live_entries(design: Coil) -> List<End> {
+  fed_entries(design)
+    .filter(entry => downstream(design, [entry]).any(last => leaves_by_outlet(design, last)))
+}
+
+pub fn comes_back(design: Coil, entry: End) -> Bool {
+  downstream(design, next_entries(design, entry)).has(entry)
+}
+
+pub fn connections_at(design: Coil, end: End) -> Int {
+  design.connections.count(
+    c => c.face == end.face and (c.stem == end.tube or c.branches.has(end.tube))
+  )
+}
+
+// Ways that part unevenly after the tube `start`, each cut off before the tube where they all meet.
+// Where either is none, they run from the beginnings of their paths, or to the ends.
+pub data Fork { start: Int?, meeting: Int?, ways: List<List<Int>> }
+
+pub fn uneven_forks(paths: [List<Int>], limit: Int) -> List<Fork> {
+  if paths.is_empty() { return [] }
+  var forks: List<Fork> = [Fork { start: none, meeting: none, ways: copy paths }]
+  for tube in Set.of(paths.flat_map(path => copy path)) {
+    ways = paths.filter_map(path => copy path[(try path.find(tube)) + 1..])
+    forks.push(Fork { start: tube, meeting: none, ways })
+  }
+
+  forks.filter(fork => part_unevenly(fork.ways, limit)).map(fork => {
+    meeting =
+      fork.ways[0].first_where(tube => fork.ways.all(way => way.has(tube))) else return copy fork
+    ways = fork.ways.map(way => copy way[..way.find(meeting) else panic("it's shared")])
+    Fork { start: fork.start, meeting, ways }
+  })
 }
