@@ -112,3 +112,11 @@ pub fn colliding(design: Coil) -> List<Strip> {
   all = strips(design)
   all.filter(a => all.any(b => overlap(design.grid, a, b)))
 }
+
+pub fn unstocked(design: Coil) -> List<Strip> {
+  strips(design).filter(strip => {
+    length = span(design.grid, strip.from, strip.to)
+    strip.from != strip.to
+      and design.stock.all(size => (length - F64(size)).abs() > F64(design.tolerance))
+  })
+}

@@ -3,6 +3,8 @@
 import random { Rng }
 import ./coil { Coil, Connection, End, Face, Fitting }
 import ./grid { Tube }
+import ./measures
+import ./random_designs { random_grid }
 import ./samples { coil_of }
 
 // Builds a coil in the order of its flow, so that every tube is on a path.
@@ -83,4 +85,29 @@ pub fn random_coil(seed: u64, mistakes: [Mistake]) -> Coil {
     ..coil_of(1, builder.tube_count, "max-imbalance {limit}"),
     connections: builder.connections,
   }
+}
+
+// Moves a coil's tubes to random places in a larger grid. A few tubes are listed wrongly, as used
+// or unused, and a few sizes are left out of the stock.
+pub fn spread_out(edit rng: Rng, design: Coil) -> Coil {
+  rows = rng.between(1, [2, 5, 28][rng.below(3)])
+  spare = rng.between(1, if rows <= 2 { 20 } else { 3 })
+  layout = random_grid(edit rng, rows, design.grid.tubes_per_row / rows + spare)
+  var places = List.filled_by(rows * layout.tubes_per_row, tube => Tube(tube))
+  rng.shuffle(edit places)
+  var spread = Coil { ..design, grid: layout, stock: [] }
+  for edit connection in spread.connections {
+    connection.stem = places[connection.stem]
+    for edit branch in connection.branches {
+      branch = places[branch]
+      size = measures.span(layout, connection.stem, branch).to_int_clamped(1, 1_000_000)
+      if rng.chance(0.8) { spread.stock.push(size) }
+    }
+  }
+
+  for at, tube in places {
+    if (at >= design.grid.tubes_per_row) != rng.chance(0.05) { spread.unused.add(tube) }
+  }
+
+  spread
 }
