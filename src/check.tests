@@ -1,10 +1,13 @@
 // Compares the checks of flow with a model that lists every way through a coil, one by one.
 
+import random
 import ./drawing
 import ./faults { Kind }
+import ./measures
 import ./model { is_balanced, is_wired_soundly, model_of }
 import ./random_coils { Mistake, Mistakes, random_coil }
 import ./report
+import ./sound_coils { sound_coil }
 
 // These coils are laid out with no thought for the factory, so sizes and collisions are left aside.
 fn flow_faults(design: Coil) -> List<Kind> {
@@ -60,4 +63,35 @@ test "the random coils include every kind of fault in the flow, and sound ones w
 
   expect Kind.all.filter(kind => not kinds.has(kind)) == [:empty, :not_unused, :no_size, :collision]
   expect sound_count >= 20
+}
+
+fn kinds_in(design: Coil) -> Set<Kind> { Set.of(examine(design).faults.map(fault => fault.kind())) }
+
+test "a sound coil passes every check, until its limit or its stock is cut" (seed: u64) {
+  var rng = random.new(seed)
+  design = sound_coil(edit rng)
+  expect examine(design).passes()
+  if design.max_imbalance > 0 {
+    expect kinds_in(Coil { ..design, max_imbalance: design.max_imbalance - 1 }).keys()
+      == [:imbalance]
+  }
+
+  for size in design.stock {
+    short = Coil { ..design, stock: design.stock.filter(other => other != size) }
+    expect examine(short).passes() == measures.unstocked(short).is_empty()
+  }
+}
+
+test "the sound coils include large ones, with splits, merges and many sizes" {
+  var rng = random.new(1), rich_count = 0
+  for _ in 0..100 {
+    design = sound_coil(edit rng)
+    expect examine(design).passes()
+    fittings = Set.of(design.connections.map(connection => connection.fitting))
+    if fittings.size == 5 and design.connections.size >= 20 and design.stock.size >= 4 {
+      rich_count += 1
+    }
+  }
+
+  expect rich_count >= 10
 }

@@ -1,6 +1,9 @@
 // These tests run the real main on a simulated machine.
+import random
 import server/scenarios { CommandResult, run_command, write_file }
+import ./random_designs { write_out }
 import ./samples { design_text }
+import ./sound_coils { sound_coil }
 
 const hairpin = "front inlet A1; back bend A1 A2; front outlet A2"
 
@@ -69,5 +72,18 @@ test "the examples give their reports" with scenarios {
     expect run_command("condenser.coil") == CommandResult { stdout: condenser_report.utf8_lossy() }
     expect run_command("faulty.coil")
       == CommandResult { exit_code: 1, stdout: faulty_report.utf8_lossy() }
+  })
+}
+
+test "a random sound coil passes, but not with a connection left out" (seed: u64) with scenarios {
+  var rng = random.new(seed)
+  sample = sound_coil(edit rng)
+  var broken = copy sample
+  _ = broken.connections.remove(rng.below(broken.connections.size))
+  (sound_text, broken_text) = (write_out(edit rng, sample).text, write_out(edit rng, broken).text)
+  with_tool(() => {
+    outcome = run_command("-", input: sound_text)
+    expect outcome.exit_code == 0 and outcome.stdout.ends_with("\nPASS\n")
+    expect run_command("-", input: broken_text).exit_code == 1
   })
 }
