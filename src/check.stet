@@ -34,6 +34,8 @@ pub fn examine(design: Coil) -> Findings {
     }
   }
 
+  claim if result.passes() { flow.never_repeats_a_pass(design) }
+
   traced = flow.follow(design)
   var found = ends.find_faults(design)
   found.append(stock.find_faults(design))

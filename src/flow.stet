@@ -4,10 +4,12 @@
 // enters. Bends don't say which way they're used, so each tube has two possible passes, and the
 // inlets decide which one happens.
 
+part proofs/flow
+
 import graph { Graph }
 import ./coil { Coil, Connection, End, Face }
 import ./grid { Tube }
-import ./search { Edge }
+import ./search { Edge, Walk }
 
 // The pass that enters a tube on this face.
 pub fn entering(tube: Tube, face: Face) -> Int { End { tube, face }.number() }
@@ -43,6 +45,49 @@ spec fn is_link(connection: Connection, link: Edge) -> Bool {
     and carries(connection, from.tube, to.tube)
 }
 
+pub spec fn is_linked(design: Coil, from: Int, to: Int) -> Bool {
+  any connection in design.connections { is_link(connection, (from, to)) }
+}
+
+pub spec fn begins_at_inlet(design: Coil, pass: Int) -> Bool {
+  any inlet in design.connections {
+    inlet.fitting is :inlet and pass == entering(inlet.stem, inlet.face)
+  }
+}
+
+pub spec fn ends_at_outlet(design: Coil, pass: Int) -> Bool {
+  any outlet in design.connections {
+    outlet.fitting is :outlet and pass == leaving(outlet.stem, outlet.face)
+  }
+}
+
+// Whether flow from an inlet can make these passes, one after another.
+pub spec fn is_way(design: Coil, passes: [Int]) -> Bool {
+  passes.size > 0
+    and begins_at_inlet(design, passes[0])
+    and every i in 1..passes.size { is_linked(design, passes[i - 1], passes[i]) }
+}
+
+pub spec fn is_path(design: Coil, passes: [Int]) -> Bool {
+  is_way(design, passes) and ends_at_outlet(design, passes[passes.size - 1])
+}
+
+pub spec fn tube_of(pass: Int) -> Int { pass / 2 }
+
+pub spec fn lies_on_path(design: Coil, tube: Int) -> Bool {
+  opaque
+  any path: Walk {
+    is_path(design, path.nodes) and any pass in path.nodes { tube_of(pass) == tube }
+  }
+}
+
+pub spec fn never_repeats_a_pass(design: Coil) -> Bool {
+  opaque
+  every way: Walk {
+    if is_way(design, way.nodes) { way.nodes.all_distinct(pass => pass) }
+  }
+}
+
 fn links_of(connection: Connection) -> List<Edge> {
   claim every link: Edge { result.has(link) == is_link(connection, link) }
 
@@ -58,9 +103,7 @@ fn links_of(connection: Connection) -> List<Edge> {
 }
 
 fn links(design: Coil) -> List<Edge> {
-  claim every link: Edge {
-    result.has(link) == any connection in design.connections { is_link(connection, link) }
-  }
+  claim every link: Edge { result.has(link) == is_linked(design, link.0, link.1) }
 
   design.connections.flat_map(connection => links_of(connection))
 }
@@ -72,11 +115,7 @@ fn reversed(edges: [Edge]) -> List<Edge> {
 }
 
 fn inlet_passes(design: Coil) -> List<Int> {
-  claim every pass: Int {
-    result.has(pass) == any inlet in design.connections {
-      inlet.fitting is :inlet and pass == entering(inlet.stem, inlet.face)
-    }
-  }
+  claim every pass: Int { result.has(pass) == begins_at_inlet(design, pass) }
 
   design.connections
     .filter(connection => connection.fitting is :inlet)
@@ -84,23 +123,11 @@ fn inlet_passes(design: Coil) -> List<Int> {
 }
 
 fn outlet_passes(design: Coil) -> List<Int> {
-  claim every pass: Int {
-    result.has(pass) == any outlet in design.connections {
-      outlet.fitting is :outlet and pass == leaving(outlet.stem, outlet.face)
-    }
-  }
+  claim every pass: Int { result.has(pass) == ends_at_outlet(design, pass) }
 
   design.connections
     .filter(connection => connection.fitting is :outlet)
     .map(outlet => leaving(outlet.stem, outlet.face))
-}
-
-// Whether links lead from an inlet to the tube, and on from there to an outlet.
-pub spec fn lies_on_path(design: Coil, tube: Tube) -> Bool {
-  any face: Face {
-    search.leads_to(links(design), inlet_passes(design), entering(tube, face))
-      and search.leads_to(reversed(links(design)), outlet_passes(design), entering(tube, face))
-  }
 }
 
 pub data Flow {
@@ -109,6 +136,30 @@ pub data Flow {
   outlets: List<Int>,  // the passes that end at an outlet
   is_fed: List<Bool>,  // for each pass, whether an inlet leads to it
   drains: List<Bool>,  // for each pass, whether it leads to an outlet
+  recirculates: Bool,  // whether flow from an inlet can come back to a pass that it has made
+}
+
+// What the checks rely on, when they're given a design and its flow.
+pub spec fn is_flow_of(traced: Flow, design: Coil) -> Bool {
+  count = design.end_count()
+  traced.graph.node_count == count
+    and traced.is_fed.size == count
+    and traced.drains.size == count
+    and (every link: Edge {
+      search.has_edge(traced.graph, link.0, link.1) == is_linked(design, link.0, link.1)
+    })
+    and (every pass: Int { traced.inlets.has(pass) == begins_at_inlet(design, pass) })
+    and (every pass: Int { traced.outlets.has(pass) == ends_at_outlet(design, pass) })
+    and (every pass in traced.inlets { 0 <= pass < count and traced.is_fed[pass] })
+    and (every pass in traced.outlets { 0 <= pass < count and traced.drains[pass] })
+    and every link: Edge {
+      if is_linked(design, link.0, link.1) {
+        0 <= link.0 < count
+          and 0 <= link.1 < count
+          and (if traced.is_fed[link.0] { traced.is_fed[link.1] })
+          and (if traced.drains[link.1] { traced.drains[link.0] })
+      }
+    }
 }
 
 pub fn Flow.is_live(self, pass: Int) -> Bool { @is_fed[pass] and @drains[pass] }
@@ -122,20 +173,39 @@ pub fn Flow.reaches(self, tube: Tube) -> Bool {
 }
 
 pub fn follow(design: Coil) -> Flow {
-  claim result.is_fed.size == design.end_count() and result.drains.size == design.end_count()
+  claim is_flow_of(result, design)
   claim every tube in 0..design.grid.tube_count() {
     result.runs_through(tube) == lies_on_path(design, tube)
   }
 
+  claim result.recirculates or never_repeats_a_pass(design)
+
   pass_count = design.end_count()
   edges = links(design)
+  backward = reversed(edges)
   inlets = inlet_passes(design)
   outlets = outlet_passes(design)
-  Flow {
+  is_fed = search.reached(pass_count, edges, inlets)
+  fed_edges = edges.filter(((from, _)) => is_fed[from])
+  traced = Flow {
     graph: search.graph_of(pass_count, edges),
-    is_fed: search.reached(pass_count, edges, inlets),
-    drains: search.reached(pass_count, reversed(edges), outlets),
+    drains: search.reached(pass_count, backward, outlets),
+    recirculates: search.has_cycle(pass_count, fed_edges),
+    is_fed,
     inlets,
     outlets,
   }
+
+  prove is_flow_of(traced, design)
+  prove every tube in 0..design.grid.tube_count() {
+    traced.runs_through(tube) == lies_on_path(design, tube)
+  } by {
+    live_means_on_path(design, traced, edges, backward, tube)
+  }
+
+  prove if not traced.recirculates { never_repeats_a_pass(design) } by {
+    ways_follow_fed_edges(design, traced, fed_edges)
+  }
+
+  traced
 }

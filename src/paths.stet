@@ -24,6 +24,7 @@ fn sealed_groups(design: Coil, groups: [Size], lines: [List<Int>]) -> List<Bool>
 // one fault. A tube with no connections is left to the check of the ends.
 fn stranded_tubes(design: Coil, traced: Flow, lines: [List<Int>]) -> List<Fault> {
   require lines.size == design.end_count()
+  proved require flow.is_flow_of(traced, design)
   claim result.is_empty() == every tube in 0..design.grid.tube_count() {
     traced.runs_through(tube) or not is_connected(lines, tube)
   }
@@ -72,6 +73,9 @@ fn opposed_flows(traced: Flow, lines: [List<Int>]) -> List<Fault> {
 // Finds where flow comes back to a tube that it has been through. The tubes that bring it back do
 // reach an outlet, but only by using some tube twice, which isn't a path.
 fn recirculations(traced: Flow) -> List<Fault> {
+  claim result.is_empty() == not traced.recirculates
+
+  if not traced.recirculates { return [] }
   cycles = traced.graph.cycles()
   var loops = Map<Int, List<Tube>>()
   for pass, is_fed in traced.is_fed {
@@ -80,10 +84,13 @@ fn recirculations(traced: Flow) -> List<Fault> {
     }
   }
 
+  if loops.is_empty() { panic("flow that recirculates has a loop") }
   loops.map((_, tubes) => Fault.recirculation(Set.of(tubes).keys()))
 }
 
 pub fn find_faults(design: Coil, traced: Flow) -> List<Fault> {
+  proved require flow.is_flow_of(traced, design)
+  claim if result.is_empty() { not traced.recirculates }
   claim if result.is_empty() {
     every tube in 0..design.grid.tube_count() {
       if ends.has_right_ends(design, tube) and not design.unused.has(tube) {
