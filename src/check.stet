@@ -34,7 +34,9 @@ pub fn examine(design: Coil) -> Findings {
     }
   }
 
-  claim if result.passes() { flow.never_repeats_a_pass(design) }
+  claim if result.passes() {
+    flow.never_repeats_a_tube(design) and flow.goes_one_way(design)
+  }
 
   traced = flow.follow(design)
   var found = ends.find_faults(design)
@@ -43,5 +45,11 @@ pub fn examine(design: Coil) -> Findings {
   found.append(paths.find_faults(design, traced))
   found.append(balance.find_faults(design, traced))
   if design.unused.size == design.grid.tube_count() { found.push(:no_tubes_used) }
+  prove if found.is_empty() {
+    flow.never_repeats_a_tube(design) and flow.goes_one_way(design)
+  } by {
+    flow.unopposed_flow_goes_one_way(design, traced)
+  }
+
   Findings { flow: traced, faults: found }
 }

@@ -9,7 +9,7 @@ spec fn times_joined(connection: Connection, tube: Tube, face: Face) -> Int {
   connection.branches.count_of(tube) + if connection.stem == tube { 1 } else { 0 }
 }
 
-spec fn times_connected(connections: [Connection], tube: Tube, face: Face) -> Int {
+pub spec fn times_connected(connections: [Connection], tube: Tube, face: Face) -> Int {
   connections.sum(connection => times_joined(connection, tube, face))
 }
 
@@ -17,6 +17,33 @@ pub spec fn has_right_ends(design: Coil, tube: Tube) -> Bool {
   wanted = if design.unused.has(tube) { 0 } else { 1 }
   times_connected(design.connections, tube, :front) == wanted
     and times_connected(design.connections, tube, :back) == wanted
+}
+
+pub spec fn has_right_ends_everywhere(design: Coil) -> Bool {
+  every tube in 0..design.grid.tube_count() { has_right_ends(design, tube) }
+}
+
+pub spec fn joins(connection: Connection, tube: Tube, face: Face) -> Bool {
+  connection.face == face and (connection.stem == tube or connection.branches.has(tube))
+}
+
+proof fn counts_both(connections: [Connection], i: Int, j: Int, tube: Tube, face: Face) {
+  require 0 <= i < connections.size, 0 <= j < connections.size
+  claim times_connected(connections, tube, face)
+    >= times_joined(connections[i], tube, face)
+      + if i == j { 0 } else { times_joined(connections[j], tube, face) }
+}
+
+// Two connections never share an end, and a connection never has the same tube twice.
+pub proof fn end_is_not_shared(design: Coil, i: Int, j: Int, tube: Tube, face: Face) {
+  require has_right_ends(design, tube),
+    0 <= i < design.connections.size,
+    0 <= j < design.connections.size
+  require joins(design.connections[i], tube, face), joins(design.connections[j], tube, face)
+  claim i == j and not design.unused.has(tube)
+  claim not (design.connections[i].stem == tube and design.connections[i].branches.has(tube))
+
+  counts_both(design.connections, i, j, tube, face)
 }
 
 fn add_connection(edit lines: [List<Int>], connection: Connection) {

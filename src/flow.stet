@@ -4,10 +4,11 @@
 // enters. Bends don't say which way they're used, so each tube has two possible passes, and the
 // inlets decide which one happens.
 
-part proofs/flow
+part proofs/flow, proofs/one_way
 
 import graph { Graph }
 import ./coil { Coil, Connection, End, Face }
+import ./ends
 import ./grid { Tube }
 import ./search { Edge, Walk }
 
@@ -85,6 +86,29 @@ pub spec fn never_repeats_a_pass(design: Coil) -> Bool {
   opaque
   every way: Walk {
     if is_way(design, way.nodes) { way.nodes.all_distinct(pass => pass) }
+  }
+}
+
+// No tube is entered on one face by one way, and on the other face by the same way or another.
+pub spec fn goes_one_way(design: Coil) -> Bool {
+  opaque
+  every a: Walk {
+    every b: Walk {
+      if is_way(design, a.nodes) and is_way(design, b.nodes) {
+        every i in 0..a.nodes.size {
+          every j in 0..b.nodes.size {
+            if tube_of(a.nodes[i]) == tube_of(b.nodes[j]) { a.nodes[i] == b.nodes[j] }
+          }
+        }
+      }
+    }
+  }
+}
+
+pub spec fn never_repeats_a_tube(design: Coil) -> Bool {
+  opaque
+  every way: Walk {
+    if is_way(design, way.nodes) { way.nodes.all_distinct(pass => tube_of(pass)) }
   }
 }
 

@@ -5,6 +5,7 @@ import ./ends
 import ./faults { Fault }
 import ./flow { Flow }
 import ./grid { Tube }
+import ./search
 
 // Returns the groups that have no way in or out: no inlet, no outlet and no open end.
 fn sealed_groups(design: Coil, groups: [Size], lines: [List<Int>]) -> List<Bool> {
@@ -57,12 +58,31 @@ fn is_connected(lines: [List<Int>], tube: Tube) -> Bool {
     or not lines[End { tube, face: :back }.number()].is_empty()
 }
 
+spec fn is_opposed(traced: Flow, lines: [List<Int>], pass: Int) -> Bool {
+  traced.is_fed.get(pass) == true
+    and lines.get(flow.against(pass)) is some(at_exit)
+    and at_exit.size == 1
+    and not traced.outlets.has(pass)
+    and not any next: Int { search.has_edge(traced.graph, pass, next) }
+}
+
 // Finds where flow runs into a connection that should be feeding the tube, such as a second inlet.
 fn opposed_flows(traced: Flow, lines: [List<Int>]) -> List<Fault> {
+  claim if result.is_empty() {
+    every pass in 0..traced.is_fed.size { not is_opposed(traced, lines, pass) }
+  }
+
   outlets = Set.of(traced.outlets)
   var found = List<Fault>()
   for pass, is_fed in traced.is_fed {
-    if not is_fed or outlets.has(pass) or not traced.graph.successors(pass).is_empty() { continue }
+    invariant if found.is_empty() {
+      every done in 0..pass { not is_opposed(traced, lines, done) }
+    }
+
+    if not is_fed or outlets.has(pass) or not search.successors(traced.graph, pass).is_empty() {
+      continue
+    }
+
     exit = End.from_number(pass).opposite()
     if lines[exit.number()] is [line] { found.push(:opposed_flow(exit, line)) }
   }
@@ -91,6 +111,10 @@ fn recirculations(traced: Flow) -> List<Fault> {
 pub fn find_faults(design: Coil, traced: Flow) -> List<Fault> {
   proved require flow.is_flow_of(traced, design)
   claim if result.is_empty() { not traced.recirculates }
+  claim if result.is_empty() and ends.has_right_ends_everywhere(design) {
+    flow.is_never_opposed(design, traced)
+  }
+
   claim if result.is_empty() {
     every tube in 0..design.grid.tube_count() {
       if ends.has_right_ends(design, tube) and not design.unused.has(tube) {
@@ -100,5 +124,16 @@ pub fn find_faults(design: Coil, traced: Flow) -> List<Fault> {
   }
 
   lines = ends.lines_by_end(design)
+  prove every pass in 0..design.end_count() {
+    if ends.has_right_ends(design, flow.tube_of(pass))
+        and not design.unused.has(flow.tube_of(pass)) {
+      lines[flow.against(pass)].size == 1
+    }
+  } by {
+    exit = End.from_number(flow.against(pass))
+    prove lines[exit.number()].size
+      == ends.times_connected(design.connections, exit.tube, exit.face)
+  }
+
   stranded_tubes(design, traced, lines) + opposed_flows(traced, lines) + recirculations(traced)
 }

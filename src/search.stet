@@ -45,6 +45,18 @@ pub fn graph_of(node_count: Size, edges: [Edge]) -> Graph {
   Graph.from_edges(node_count, edges) else panic("every edge joins two of the graph's nodes")
 }
 
+// The same as `Graph.successors`, with claims in terms of `has_edge`.
+pub fn successors(network: Graph, node: Size) -> [u32] {
+  claim every i in 0..result.size { has_edge(network, node, result[i]) }
+  claim every next: Int {
+    if has_edge(network, node, next) {
+      any i in 0..result.size { result[i] == next }
+    }
+  }
+
+  network.successors(node)
+}
+
 // Returns a flag for each node, which says whether the edges lead to it from one of the starts.
 pub fn reached(node_count: Size, edges: [Edge], starts: [Int]) -> List<Bool> {
   claim result.size == node_count
