@@ -38,6 +38,8 @@ pub fn examine(design: Coil) -> Findings {
     flow.never_repeats_a_tube(design) and flow.goes_one_way(design)
   }
 
+  claim if result.passes() { balance.has_even_paths(design) }
+
   traced = flow.follow(design)
   var found = ends.find_faults(design)
   found.append(stock.find_faults(design))

@@ -82,6 +82,20 @@ pub fn lines_by_end(design: Coil) -> List<List<Int>> {
   lines
 }
 
+pub fn has_crowded_end(design: Coil) -> Bool {
+  claim if has_right_ends_everywhere(design) { not result }
+
+  lines = lines_by_end(design)
+  prove every number in 0..lines.size {
+    if has_right_ends(design, number / 2) { lines[number].size <= 1 }
+  } by {
+    end = End.from_number(number)
+    prove lines[end.number()].size == times_connected(design.connections, end.tube, end.face)
+  }
+
+  lines.any(at_end => at_end.size > 1)
+}
+
 fn end_fault(end: End, lines: [Int], is_unused: Bool) -> Fault? {
   match (is_unused, lines.size) {
     (true, 0) | (false, 1) => none

@@ -80,7 +80,7 @@ proof fn live_pass_is_on_path(
   }
 }
 
-spec fn is_live_in(traced: Flow, pass: Int) -> Bool {
+pub spec fn is_live_in(traced: Flow, pass: Int) -> Bool {
   0 <= pass < traced.is_fed.size
     and pass < traced.drains.size
     and traced.is_fed[pass]
