@@ -1,12 +1,51 @@
 // Exact tests on line segments. They use only whole numbers, so a near miss is never rounded.
 
+part proofs/geometry
+
 import ./grid { Point, squared_distance }
 
 // Up to a tube's diameter, in the units of a Point.
-pub type Gap = Int where 0 <= it <= grid.max_millimeters * 1000 * grid.units_per_micrometer
+pub type Gap = Int where 1 <= it <= grid.max_millimeters * 1000 * grid.units_per_micrometer
 
 // The two points may be the same.
 pub data Segment { from: Point, to: Point }
+
+// Picks a point on each of two segments: `first / whole` of the way along one, and `second / whole`
+// of the way along the other.
+pub spec data Shares { first: Int, second: Int, whole: Int }
+
+// A coordinate of the point that's `share / whole` of the way, times `whole`.
+spec fn part_way(from: Int, to: Int, share: Int, whole: Int) -> Int {
+  whole * from + share * (to - from)
+}
+
+spec fn gap_x(a: Segment, b: Segment, at: Shares) -> Int {
+  part_way(a.from.x, a.to.x, at.first, at.whole) - part_way(b.from.x, b.to.x, at.second, at.whole)
+}
+
+spec fn gap_y(a: Segment, b: Segment, at: Shares) -> Int {
+  part_way(a.from.y, a.to.y, at.first, at.whole) - part_way(b.from.y, b.to.y, at.second, at.whole)
+}
+
+spec fn is_shorter(x: Int, y: Int, length: Int) -> Bool { x * x + y * y < length * length }
+
+spec fn are_near_at(a: Segment, b: Segment, distance: Int, at: Shares) -> Bool {
+  at.whole > 0
+    and 0 <= at.first <= at.whole
+    and 0 <= at.second <= at.whole
+    and is_shorter(gap_x(a, b, at), gap_y(a, b, at), distance * at.whole)
+}
+
+// Whether some point of one is less than `distance` from some point of the other. This is what the
+// tests below are proved against, and it uses none of them.
+pub spec fn come_within(a: Segment, b: Segment, distance: Int) -> Bool {
+  opaque
+  any at: Shares { are_near_at(a, b, distance, at) }
+}
+
+pub spec fn passes_within(path: Segment, point: Point, distance: Int) -> Bool {
+  come_within(path, Segment { from: point, to: point }, distance)
+}
 
 // Twice the area of the triangle that the point makes with the segment. Its sign is the point's
 // side.
@@ -23,6 +62,9 @@ pub fn Segment.crosses(self, other: Segment) -> Bool { @separates(other) and oth
 
 // Whether any part of the segment is less than `distance` from the point.
 pub fn Segment.is_within(self, distance: Gap, point: Point) -> Bool {
+  claim result == passes_within(self, point, distance)
+
+  proof nearest_point_decides(self, point, distance)
   limit = distance * distance
   squared_length = squared_distance(@from, @to)
   projection = (@to.x - @from.x) * (point.x - @from.x) + (@to.y - @from.y) * (point.y - @from.y)

@@ -7,6 +7,7 @@ pub const max_millimeters = 1000
 
 pub type Count = Int where 1 <= it <= max_count
 pub type Micrometers = Int where 0 <= it <= max_millimeters * 1000
+pub type Length = Int where 1 <= it <= max_millimeters * 1000  // in micrometers too
 
 // Tubes are numbered from 0, along row A, then along row B, and so on.
 pub type Tube = Int where 0 <= it < max_count * max_count
@@ -17,9 +18,9 @@ pub type ShiftedRows = odd | even
 pub data Grid {
   rows: Count,
   tubes_per_row: Count,
-  tube_pitch: Micrometers,  // between centers, along a row
-  row_pitch: Micrometers,   // between the center lines of two rows
-  diameter: Micrometers,    // of a tube, and so of a bend
+  tube_pitch: Length,  // between centers, along a row
+  row_pitch: Length,   // between the center lines of two rows
+  diameter: Length,    // of a tube, and so of a bend
   shifted: ShiftedRows = :even,
 }
 
