@@ -1,6 +1,6 @@
 // Exact tests on line segments. They use only whole numbers, so a near miss is never rounded.
 
-part proofs/geometry
+part proofs/geometry, proofs/segments
 
 import ./grid { Point, squared_distance }
 
@@ -47,6 +47,13 @@ pub spec fn passes_within(path: Segment, point: Point, distance: Int) -> Bool {
   come_within(path, Segment { from: point, to: point }, distance)
 }
 
+pub spec fn has_near_end(a: Segment, b: Segment, distance: Int) -> Bool {
+  passes_within(a, b.from, distance)
+    or passes_within(a, b.to, distance)
+    or passes_within(b, a.from, distance)
+    or passes_within(b, a.to, distance)
+}
+
 // Twice the area of the triangle that the point makes with the segment. Its sign is the point's
 // side.
 fn Segment.cross_product(self, point: Point) -> Int {
@@ -86,4 +93,42 @@ pub fn Segment.is_far_from(self, other: Segment, distance: Gap) -> Bool {
     or @top() - other.bottom() >= distance
     or other.left() - @right() >= distance
     or @left() - other.right() >= distance
+}
+
+// Two segments that don't cross are closest at an end of one of them.
+pub proof fn crossing_or_end(a: Segment, b: Segment, distance: Gap) {
+  claim come_within(a, b, distance) == (a.crosses(b) or has_near_end(a, b, distance))
+
+  ends_are_points(a, b, distance)
+  ends_are_points(b, a, distance)
+  either_order(a, b, distance)
+  crossing_is_inside(a, b)
+  if a.crosses(b) {
+    crossing_is_near(a, b, distance)
+  } else {
+    prove every at: Shares {
+      if are_near_at(a, b, distance, at) { has_near_end(a, b, distance) }
+    } by {
+      slide_to_end(a, b, distance, at, meeting(a, b), 0)
+    }
+  }
+}
+
+pub proof fn far_boxes_are_apart(a: Segment, b: Segment, distance: Gap) {
+  require a.is_far_from(b, distance)
+  claim not come_within(a, b, distance)
+
+  prove every at: Shares { not are_near_at(a, b, distance, at) } by {
+    if at.whole > 0 and 0 <= at.first <= at.whole and 0 <= at.second <= at.whole {
+      stays_between(a.from.x, a.to.x, at.first, at.whole)
+      stays_between(a.from.y, a.to.y, at.first, at.whole)
+      stays_between(b.from.x, b.to.x, at.second, at.whole)
+      stays_between(b.from.y, b.to.y, at.second, at.whole)
+      one_side_is_enough(gap_x(a, b, at), gap_y(a, b, at), distance * at.whole)
+      keeps_gap(a.bottom(), b.top(), distance, at.whole)
+      keeps_gap(b.bottom(), a.top(), distance, at.whole)
+      keeps_gap(a.right(), b.left(), distance, at.whole)
+      keeps_gap(b.right(), a.left(), distance, at.whole)
+    }
+  }
 }
