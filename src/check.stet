@@ -28,6 +28,8 @@ pub fn examine(design: Coil) -> Findings {
     every face: Face { collisions.has_no_collision(design, face) }
   }
 
+  claim if result.passes() { collisions.keeps_connections_apart(design) }
+
   claim if result.passes() {
     every tube in 0..design.grid.tube_count() {
       design.unused.has(tube) or flow.lies_on_path(design, tube)

@@ -1,21 +1,110 @@
 // Finds connections that need the same space. Seen on its face, a piece covers a strip as wide as a
 // tube, with round ends.
 
-import ./coil { Coil, Face, Piece }
+part proofs/collisions
+
+import ./coil { Coil, Connection, Face, Piece }
+import ./ends
 import ./faults { Fault }
-import ./geometry { Gap, Segment }
-import ./grid { Point, units_per_micrometer }
+import ./geometry { Gap, Segment, come_within, passes_within }
+import ./grid { Grid, Point, Tube, units_per_micrometer }
+
+// Whether this is the tube's center, in half micrometers. It's worked out from the pitches alone,
+// so that it doesn't share a mistake with the code that places the tubes.
+spec fn is_center(layout: Grid, tube: Int, point: Point) -> Bool {
+  (row, position) = (tube / layout.tubes_per_row, tube % layout.tubes_per_row)
+  shift = if layout.shifted is :even { row % 2 } else { 1 - row % 2 }
+  point.x == (2 * position + shift) * layout.tube_pitch and point.y == 2 * row * layout.row_pitch
+}
+
+// Whether the path is the center line of the connection, or of one of its legs.
+spec fn is_strip_of(layout: Grid, connection: Connection, path: Segment) -> Bool {
+  is_center(layout, connection.stem, path.from)
+    and if connection.branches.is_empty() {
+      path.to == path.from
+    } else {
+      any branch in connection.branches { is_center(layout, branch, path.to) }
+    }
+}
+
+spec fn is_strip(design: Coil, face: Face, path: Segment) -> Bool {
+  any connection in design.connections {
+    connection.face == face and is_strip_of(design.grid, connection, path)
+  }
+}
+
+spec fn ends_at(path: Segment, point: Point) -> Bool { path.from == point or path.to == point }
+
+// Strips that share a tube have to meet there, so they're judged at their other ends.
+spec fn overlap(a: Segment, b: Segment, width: Int) -> Bool {
+  opaque
+  if not ends_at(a, b.from) and not ends_at(a, b.to) { return come_within(a, b, width) }
+  runs_over(a, b.from, width)
+    or runs_over(a, b.to, width)
+    or runs_over(b, a.from, width)
+    or runs_over(b, a.to, width)
+}
+
+spec fn runs_over(path: Segment, point: Point, width: Int) -> Bool {
+  not ends_at(path, point) and passes_within(path, point, width)
+}
+
+pub spec fn has_no_collision(design: Coil, face: Face) -> Bool {
+  opaque
+  every a: Segment {
+    every b: Segment {
+      if is_strip(design, face, a) and is_strip(design, face, b) {
+        not overlap(a, b, 2 * design.grid.diameter)
+      }
+    }
+  }
+}
+
+// What the factory needs, with no exception for a shared tube: on each face, every point of one
+// connection is at least a diameter from every point of another.
+pub spec fn keeps_connections_apart(design: Coil) -> Bool {
+  opaque
+  every i in 0..design.connections.size {
+    every j in 0..i {
+      (first, second) = (design.connections[i], design.connections[j])
+      first.face != second.face or every a: Segment {
+        every b: Segment {
+          if is_strip_of(design.grid, first, a) and is_strip_of(design.grid, second, b) {
+            not come_within(a, b, 2 * design.grid.diameter)
+          }
+        }
+      }
+    }
+  }
+}
 
 type Footprint { piece: Piece, path: Segment }
 
+fn center_of(layout: Grid, tube: Tube) -> Point {
+  claim is_center(layout, tube, result)
+
+  layout.center(tube)
+}
+
+fn footprints_of(layout: Grid, connection: Connection) -> List<Footprint> {
+  claim every path: Segment {
+    (any footprint in result { footprint.path == path }) == is_strip_of(layout, connection, path)
+  }
+
+  connection.pieces().map(piece => Footprint {
+    piece,
+    path: Segment { from: center_of(layout, piece.from), to: center_of(layout, piece.to) },
+  })
+}
+
 fn footprints(design: Coil, face: Face) -> List<Footprint> {
+  claim every path: Segment {
+    (any footprint in result { footprint.path == path }) == is_strip(design, face, path)
+  }
+
   design.connections
     .filter(connection => connection.face == face)
-    .flat_map(connection => connection.pieces())
-    .map(piece => Footprint {
-      piece,
-      path: Segment { from: design.grid.center(piece.from), to: design.grid.center(piece.to) },
-    })
+    .flat_map(connection => footprints_of(design.grid, connection))
 }
 
 // Pieces don't collide at a tube that they share. They're either legs of one fitting, or a crowded
@@ -26,36 +115,16 @@ fn covers(path: Segment, center: Point, width: Gap) -> Bool {
 
 // Two segments that don't cross are closest at an end of one of them.
 fn collide(a: Segment, b: Segment, width: Gap) -> Bool {
+  claim result == overlap(a, b, width)
+
+  proof geometry.crossing_or_end(a, b, width)
+  proof far_means_apart(a, b, width)
   if a.is_far_from(b, width) { return false }
   a.crosses(b)
     or covers(a, b.from, width)
     or covers(a, b.to, width)
     or covers(b, a.from, width)
     or covers(b, a.to, width)
-}
-
-proof fn order_is_ignored(a: Segment, b: Segment, width: Gap) {
-  claim collide(a, b, width) == collide(b, a, width)
-  claim not collide(a, a, width)
-}
-
-spec fn are_apart(placed: [Footprint], width: Gap) -> Bool {
-  opaque
-  every a in placed {
-    every b in placed { not collide(a.path, b.path, width) }
-  }
-}
-
-proof fn subset_is_apart(part: [Footprint], whole: [Footprint], width: Gap) {
-  require every a in part { whole.has(a) }
-  claim if are_apart(whole, width) { are_apart(part, width) }
-}
-
-// Whether the piece at `at` misses those that follow it, up to `end`.
-spec fn is_clear_of(placed: [Footprint], at: Int, end: Int, width: Gap) -> Bool {
-  every other in at + 1..end {
-    at < 0 or other >= placed.size or not collide(placed[at].path, placed[other].path, width)
-  }
 }
 
 // Every piece that collides is named. A pair is left out if both of its pieces have been named
@@ -83,7 +152,10 @@ fn sweep(placed: [Footprint], width: Gap) -> List<Fault> {
 
       second = placed[j]
       if second.path.left() - first.path.right() >= width {
-        prove every k in j..placed.size { first.path.is_far_from(placed[k].path, width) }
+        prove every k in j..placed.size { not overlap(first.path, placed[k].path, width) } by {
+          far_means_apart(first.path, placed[k].path, width)
+        }
+
         break
       }
 
@@ -98,11 +170,11 @@ fn sweep(placed: [Footprint], width: Gap) -> List<Fault> {
 
   prove if found.is_empty() {
     every i in 0..placed.size {
-      every j in 0..placed.size { not collide(placed[i].path, placed[j].path, width) }
+      every j in 0..placed.size { not overlap(placed[i].path, placed[j].path, width) }
     }
   } by {
     prove every i in 0..placed.size {
-      every j in 0..placed.size { not collide(placed[i].path, placed[j].path, width) }
+      every j in 0..placed.size { not overlap(placed[i].path, placed[j].path, width) }
     } by {
       order_is_ignored(placed[i].path, placed[j].path, width)
       prove is_clear_of(placed, i, placed.size, width)
@@ -113,22 +185,27 @@ fn sweep(placed: [Footprint], width: Gap) -> List<Fault> {
   found
 }
 
-pub spec fn has_no_collision(design: Coil, face: Face) -> Bool {
-  are_apart(footprints(design, face), design.grid.diameter * units_per_micrometer)
-}
-
 fn collisions_on(design: Coil, face: Face) -> List<Fault> {
   claim result.is_empty() == has_no_collision(design, face)
 
-  spec placed = footprints(design, face)
-  from_left = footprints(design, face).sorted_by(footprint => footprint.path.left())
-  proof subset_is_apart(placed, from_left, design.grid.diameter * units_per_micrometer)
-  proof subset_is_apart(from_left, placed, design.grid.diameter * units_per_micrometer)
-  sweep(from_left, design.grid.diameter * units_per_micrometer)
+  placed = footprints(design, face)
+  spec unsorted = placed
+  from_left = placed.sorted_by(footprint => footprint.path.left())
+  width = design.grid.diameter * units_per_micrometer
+  proof subset_is_apart(unsorted, from_left, width)
+  proof subset_is_apart(from_left, unsorted, width)
+  proof strips_are_apart(design, face, unsorted)
+  sweep(from_left, width)
 }
 
 pub fn find_faults(design: Coil) -> List<Fault> {
   claim result.is_empty() == (has_no_collision(design, :front) and has_no_collision(design, :back))
+  claim if result.is_empty()
+      and ends.has_right_ends_everywhere(design)
+      and ends.stays_in_grid(design) {
+    keeps_connections_apart(design)
+  }
 
+  proof no_end_is_shared(design)
   collisions_on(design, :front) + collisions_on(design, :back)
 }

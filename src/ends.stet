@@ -27,6 +27,13 @@ pub spec fn joins(connection: Connection, tube: Tube, face: Face) -> Bool {
   connection.face == face and (connection.stem == tube or connection.branches.has(tube))
 }
 
+pub spec fn stays_in_grid(design: Coil) -> Bool {
+  every connection in design.connections {
+    connection.stem < design.grid.tube_count()
+      and every branch in connection.branches { branch < design.grid.tube_count() }
+  }
+}
+
 proof fn counts_both(connections: [Connection], i: Int, j: Int, tube: Tube, face: Face) {
   require 0 <= i < connections.size, 0 <= j < connections.size
   claim times_connected(connections, tube, face)
@@ -47,6 +54,8 @@ pub proof fn end_is_not_shared(design: Coil, i: Int, j: Int, tube: Tube, face: F
 }
 
 fn add_connection(edit lines: [List<Int>], connection: Connection) {
+  claim 2 * connection.stem < lines.size
+    and every branch in connection.branches { 2 * branch < lines.size }
   claim every end: End {
     if end.number() < lines.size {
       lines[end.number()].size
@@ -56,6 +65,7 @@ fn add_connection(edit lines: [List<Int>], connection: Connection) {
 
   tubes = connection.tubes()
   for at, tube in tubes {
+    invariant every done in 0..at { 2 * tubes[done] < lines.size }
     invariant every end: End {
       if end.number() < lines.size {
         added = if end.face == connection.face { tubes[..at].count_of(end.tube) } else { 0 }
@@ -69,7 +79,7 @@ fn add_connection(edit lines: [List<Int>], connection: Connection) {
 
 // Returns the lines of the design that connect each end, by the end's number.
 pub fn lines_by_end(design: Coil) -> List<List<Int>> {
-  claim result.size == design.end_count()
+  claim result.size == design.end_count() and stays_in_grid(design)
   claim every tube in 0..design.grid.tube_count() {
     every face: Face {
       result[End { tube, face }.number()].size == times_connected(design.connections, tube, face)
@@ -106,6 +116,7 @@ fn end_fault(end: End, lines: [Int], is_unused: Bool) -> Fault? {
 }
 
 pub fn find_faults(design: Coil) -> List<Fault> {
+  claim stays_in_grid(design)
   claim result.is_empty()
     == every tube in 0..design.grid.tube_count() { has_right_ends(design, tube) }
 

@@ -1,0 +1,126 @@
+// Why a sweep over the footprints settles whether any two connections overlap.
+
+part of collisions
+
+proof fn far_means_apart(a: Segment, b: Segment, width: Gap) {
+  claim if a.is_far_from(b, width) { not overlap(a, b, width) }
+
+  geometry.crossing_or_end(a, b, width)
+  if a.is_far_from(b, width) { geometry.far_boxes_are_apart(a, b, width) }
+}
+
+proof fn order_is_ignored(a: Segment, b: Segment, width: Gap) {
+  claim overlap(a, b, width) == overlap(b, a, width)
+  claim not overlap(a, a, width)
+
+  geometry.either_order(a, b, width)
+}
+
+spec fn are_apart(placed: [Footprint], width: Gap) -> Bool {
+  opaque
+  every a in placed {
+    every b in placed { not overlap(a.path, b.path, width) }
+  }
+}
+
+proof fn subset_is_apart(part: [Footprint], whole: [Footprint], width: Gap) {
+  require every a in part { whole.has(a) }
+  claim if are_apart(whole, width) { are_apart(part, width) }
+}
+
+// Whether the piece at `at` misses those that follow it, up to `end`.
+spec fn is_clear_of(placed: [Footprint], at: Int, end: Int, width: Gap) -> Bool {
+  every other in at + 1..end {
+    at < 0 or other >= placed.size or not overlap(placed[at].path, placed[other].path, width)
+  }
+}
+
+proof fn strips_are_apart(design: Coil, face: Face, placed: [Footprint]) {
+  require every path: Segment {
+    (any footprint in placed { footprint.path == path }) == is_strip(design, face, path)
+  }
+
+  claim are_apart(placed, 2 * design.grid.diameter) == has_no_collision(design, face)
+
+  prove every footprint in placed { is_strip(design, face, footprint.path) }
+}
+
+proof fn centers_differ(layout: Grid, a: Tube, b: Tube, point: Point) {
+  require is_center(layout, a, point), is_center(layout, b, point)
+  claim a == b
+
+  prove a / layout.tubes_per_row == b / layout.tubes_per_row
+  prove a % layout.tubes_per_row == b % layout.tubes_per_row
+}
+
+spec fn has_tube_at(layout: Grid, connection: Connection, point: Point) -> Bool {
+  any tube: Tube {
+    ends.joins(connection, tube, connection.face) and is_center(layout, tube, point)
+  }
+}
+
+proof fn point_is_not_shared(design: Coil, i: Int, j: Int, point: Point) {
+  require ends.has_right_ends_everywhere(design), ends.stays_in_grid(design)
+  require 0 <= j < i < design.connections.size,
+    design.connections[i].face == design.connections[j].face
+  claim not (has_tube_at(design.grid, design.connections[i], point)
+    and has_tube_at(design.grid, design.connections[j], point))
+
+  face = design.connections[i].face
+  prove every a: Tube {
+    every b: Tube {
+      if ends.joins(design.connections[i], a, face)
+          and is_center(design.grid, a, point)
+          and ends.joins(design.connections[j], b, face)
+          and is_center(design.grid, b, point) {
+        false
+      }
+    }
+  } by {
+    centers_differ(design.grid, a, b, point)
+    ends.end_is_not_shared(design, i, j, a, face)
+  }
+}
+
+proof fn connections_are_apart(design: Coil, i: Int, j: Int, a: Segment, b: Segment) {
+  require ends.has_right_ends_everywhere(design), ends.stays_in_grid(design)
+  require 0 <= j < i < design.connections.size,
+    design.connections[i].face == design.connections[j].face
+  require has_no_collision(design, design.connections[i].face)
+  require is_strip_of(design.grid, design.connections[i], a),
+    is_strip_of(design.grid, design.connections[j], b)
+  claim not come_within(a, b, 2 * design.grid.diameter)
+
+  (first, second) = (design.connections[i], design.connections[j])
+  prove ends.joins(first, first.stem, first.face) and ends.joins(second, second.stem, second.face)
+  prove has_tube_at(design.grid, first, a.from) and has_tube_at(design.grid, first, a.to)
+  prove has_tube_at(design.grid, second, b.from) and has_tube_at(design.grid, second, b.to)
+  point_is_not_shared(design, i, j, b.from)
+  point_is_not_shared(design, i, j, b.to)
+  prove is_strip(design, first.face, a) and is_strip(design, first.face, b)
+  prove not overlap(a, b, 2 * design.grid.diameter)
+}
+
+proof fn no_end_is_shared(design: Coil) {
+  spec is_clear = has_no_collision(design, :front) and has_no_collision(design, :back)
+  spec is_wired = ends.has_right_ends_everywhere(design) and ends.stays_in_grid(design)
+  claim if is_clear and is_wired { keeps_connections_apart(design) }
+
+  if is_clear and is_wired {
+    prove every i in 0..design.connections.size {
+      every j in 0..i {
+        every a: Segment {
+          every b: Segment {
+            if design.connections[i].face == design.connections[j].face
+                and is_strip_of(design.grid, design.connections[i], a)
+                and is_strip_of(design.grid, design.connections[j], b) {
+              not come_within(a, b, 2 * design.grid.diameter)
+            }
+          }
+        }
+      }
+    } by {
+      connections_are_apart(design, i, j, a, b)
+    }
+  }
+}
