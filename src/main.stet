@@ -19,8 +19,16 @@ fn give_up(options: Options, reason: Str) -> u8 {
   io.report(not_checked, "coilcheck: {options.file}: {system.unquoted_line(reason)}")
 }
 
-fn main() -> u8 {
-  options = cli.read<Options>("coilcheck") catch e { return cli.report(e) }
+fn check_file(options: Options) -> u8 {
+  // The exit code says that a coil passed only if the checks passed the design that was read.
+  claim if result == passed {
+    any design.parse(_) returned coil {
+      any check.examine(examined) returned findings {
+        identical(examined, coil) and findings.passes()
+      }
+    }
+  }
+
   contents = io.reader_or_stdin(options.file.path()).read_all() catch e {
     return give_up(options, "{e.reason}")
   }
@@ -39,4 +47,9 @@ fn main() -> u8 {
   }
 
   if findings.passes() { passed } else { has_faults }
+}
+
+fn main() -> u8 {
+  options = cli.read<Options>("coilcheck") catch e { return cli.report(e) }
+  check_file(options)
 }
