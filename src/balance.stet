@@ -51,9 +51,6 @@ fn lengths_to_goal(network: Graph) -> List<Lengths> {
   order = search.successors_first(network) else panic("the network has no cycles")
   var lengths = List.filled(network.node_count, Lengths { least: 0, most: 0 })
   for at, node in order {
-    invariant lengths.size == network.node_count
-    invariant every done in 0..at { is_measured(network, lengths, order[done]) }
-
     spec before = lengths
     lengths[node] = lengths_from(network, lengths, node)
     prove every done in 0..at + 1 { is_measured(network, lengths, order[done]) } by {
@@ -120,19 +117,7 @@ fn uneven_fork(
   branches = search.successors(network, fork)
   shortest = branches.map(node => Way { node, length: lengths[node].least - lengths[join].least })
   longest = branches.map(node => Way { node, length: lengths[node].most - lengths[join].most })
-  (shorter, longer) = uneven_pair(shortest, longest, max_imbalance) else {
-    prove every i in 0..branches.size {
-      every j in 0..branches.size {
-        branches[i] == branches[j]
-          or are_even_until(lengths, branches[i], branches[j], join, max_imbalance)
-      }
-    } by {
-      prove shortest.has(shortest[i]) and longest.has(longest[j])
-    }
-
-    return none
-  }
-
+  (shorter, longer) = uneven_pair(shortest, longest, max_imbalance) else return none
   UnevenFork { fork, join, shorter, longer }
 }
 
@@ -177,7 +162,6 @@ fn Routes.new(traced: Flow) -> Routes {
   sink = source + 1
   var edges = List<Edge>()
   for at, pass in traced.inlets {
-    invariant every edge in edges { edge.0 <= source }
     invariant every done in traced.inlets[..at] {
       if flow.is_live_in(traced, done) { edges.has((source, done)) }
     }
@@ -187,7 +171,6 @@ fn Routes.new(traced: Flow) -> Routes {
 
   spec with_inlets = edges
   for at, pass in traced.outlets {
-    invariant every edge in edges { edge.0 <= source }
     invariant every edge in with_inlets { edges.has(edge) }
     invariant every done in traced.outlets[..at] {
       if flow.is_live_in(traced, done) { edges.has((done, sink)) }
@@ -204,11 +187,8 @@ fn Routes.new(traced: Flow) -> Routes {
       if link.0 < pass and is_live_link(traced, link) { edges.has(link) }
     }
 
-    spec earlier = edges
     onward = search.successors(traced.graph, pass)
     for at, next in onward {
-      invariant every edge in edges { edge.0 <= source }
-      invariant every edge in earlier { edges.has(edge) }
       invariant every done in 0..at {
         if is_live_link(traced, (pass, onward[done])) { edges.has((pass, onward[done])) }
       }

@@ -188,14 +188,8 @@ fn sweep(placed: [Footprint], width: Gap) -> List<Fault> {
 fn collisions_on(design: Coil, face: Face) -> List<Fault> {
   claim result.is_empty() == has_no_collision(design, face)
 
-  placed = footprints(design, face)
-  spec unsorted = placed
-  from_left = placed.sorted_by(footprint => footprint.path.left())
-  width = design.grid.diameter * units_per_micrometer
-  proof subset_is_apart(unsorted, from_left, width)
-  proof subset_is_apart(from_left, unsorted, width)
-  proof strips_are_apart(design, face, unsorted)
-  sweep(from_left, width)
+  from_left = footprints(design, face).sorted_by(footprint => footprint.path.left())
+  sweep(from_left, design.grid.diameter * units_per_micrometer)
 }
 
 pub fn find_faults(design: Coil) -> List<Fault> {

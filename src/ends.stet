@@ -65,7 +65,6 @@ fn add_connection(edit lines: [List<Int>], connection: Connection) {
 
   tubes = connection.tubes()
   for at, tube in tubes {
-    invariant every done in 0..at { 2 * tubes[done] < lines.size }
     invariant every end: End {
       if end.number() < lines.size {
         added = if end.face == connection.face { tubes[..at].count_of(end.tube) } else { 0 }
@@ -98,9 +97,6 @@ pub fn has_crowded_end(design: Coil) -> Bool {
   lines = lines_by_end(design)
   prove every number in 0..lines.size {
     if has_right_ends(design, number / 2) { lines[number].size <= 1 }
-  } by {
-    end = End.from_number(number)
-    prove lines[end.number()].size == times_connected(design.connections, end.tube, end.face)
   }
 
   lines.any(at_end => at_end.size > 1)

@@ -220,7 +220,6 @@ pub fn follow(design: Coil) -> Flow {
     outlets,
   }
 
-  prove is_flow_of(traced, design)
   prove every tube in 0..design.grid.tube_count() {
     traced.runs_through(tube) == lies_on_path(design, tube)
   } by {

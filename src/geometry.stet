@@ -99,6 +99,7 @@ pub fn Segment.is_far_from(self, other: Segment, distance: Gap) -> Bool {
 pub proof fn crossing_or_end(a: Segment, b: Segment, distance: Gap) {
   claim come_within(a, b, distance) == (a.crosses(b) or has_near_end(a, b, distance))
 
+  // An end of either segment is one of its points.
   ends_are_points(a, b, distance)
   ends_are_points(b, a, distance)
   either_order(a, b, distance)
@@ -118,6 +119,7 @@ pub proof fn far_boxes_are_apart(a: Segment, b: Segment, distance: Gap) {
   require a.is_far_from(b, distance)
   claim not come_within(a, b, distance)
 
+  // Each point stays in its segment's box, and the boxes are apart on one of four sides.
   prove every at: Shares { not are_near_at(a, b, distance, at) } by {
     if at.whole > 0 and 0 <= at.first <= at.whole and 0 <= at.second <= at.whole {
       stays_between(a.from.x, a.to.x, at.first, at.whole)

@@ -75,10 +75,6 @@ fn opposed_flows(traced: Flow, lines: [List<Int>]) -> List<Fault> {
   outlets = Set.of(traced.outlets)
   var found = List<Fault>()
   for pass, is_fed in traced.is_fed {
-    invariant if found.is_empty() {
-      every done in 0..pass { not is_opposed(traced, lines, done) }
-    }
-
     if not is_fed or outlets.has(pass) or not search.successors(traced.graph, pass).is_empty() {
       continue
     }
@@ -129,10 +125,6 @@ pub fn find_faults(design: Coil, traced: Flow) -> List<Fault> {
         and not design.unused.has(flow.tube_of(pass)) {
       lines[flow.against(pass)].size == 1
     }
-  } by {
-    exit = End.from_number(flow.against(pass))
-    prove lines[exit.number()].size
-      == ends.times_connected(design.connections, exit.tube, exit.face)
   }
 
   stranded_tubes(design, traced, lines) + opposed_flows(traced, lines) + recirculations(traced)

@@ -73,7 +73,6 @@ pub fn reached(node_count: Size, edges: [Edge], starts: [Int]) -> List<Bool> {
     if nodes.has(edge.0) { nodes.has(edge.1) }
   }
 
-  prove is_search_order(edges, starts, nodes)
   prove every node in 0..node_count { nodes.has(node) == leads_to(edges, starts, node) } by {
     finds_exactly(edges, starts, nodes, node)
   }

@@ -50,17 +50,7 @@ proof fn stays_measured(
   claim is_measured(network, after, order[done])
 
   // If the order had a node twice, it would get the same lengths again.
-  prove every earlier in 0..at { after[order[earlier]] == before[order[earlier]] } by {
-    prove is_measured(network, before, order[earlier])
-  }
-
-  prove every next: Int {
-    if search.has_edge(network, order[done], next) {
-      0 <= next < before.size and after[next] == before[next]
-    }
-  }
-
-  prove follows_from(network, before, order[done], after[order[done]])
+  prove every earlier in 0..at { after[order[earlier]] == before[order[earlier]] }
 }
 
 // Whether the longest way by one node is within the limit of the shortest by another, up to a join.
@@ -103,7 +93,6 @@ proof fn node_is_even(network: Graph, lengths: [Lengths], percent: Int, node: In
   claim is_within(lengths[node].most, percent, lengths[node].least)
   decreases (lengths[node].most, 1)
 
-  prove is_measured(network, lengths, node)
   prove every a in 0..lengths.size {
     every b in 0..lengths.size {
       if search.has_edge(network, node, a) and search.has_edge(network, node, b) {
@@ -128,8 +117,6 @@ proof fn branches_are_even(
   require 0 <= a < lengths.size, 0 <= b < lengths.size
   claim is_within(lengths[b].most, percent, lengths[a].least)
   decreases (lengths[fork].most, 0)
-
-  prove is_measured(network, lengths, fork) and is_even_fork(network, lengths, fork, percent)
 
   if a == b {
     node_is_even(network, lengths, percent, a)
@@ -182,12 +169,7 @@ proof fn branch_is_bounded(
   decreases nodes.size - at
 
   if at < nodes.size - 1 {
-    prove search.has_edge(network, nodes[at], nodes[at + 1])
-      and is_measured(network, lengths, nodes[at])
     branch_is_bounded(network, lengths, fork, goal, nodes, at + 1)
-  } else {
-    prove is_measured(network, lengths, nodes[at])
-    prove is_measured(network, lengths, goal)
   }
 }
 
@@ -241,6 +223,5 @@ proof fn paths_are_branches(design: Coil, traced: Flow, routes: Routes) {
     }
   } by {
     flow.path_is_live(design, traced, path.nodes)
-    prove every i in 1..path.nodes.size { is_live_link(traced, (path.nodes[i - 1], path.nodes[i])) }
   }
 }

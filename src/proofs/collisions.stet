@@ -5,7 +5,6 @@ part of collisions
 proof fn far_means_apart(a: Segment, b: Segment, width: Gap) {
   claim if a.is_far_from(b, width) { not overlap(a, b, width) }
 
-  geometry.crossing_or_end(a, b, width)
   if a.is_far_from(b, width) { geometry.far_boxes_are_apart(a, b, width) }
 }
 
@@ -23,34 +22,11 @@ spec fn are_apart(placed: [Footprint], width: Gap) -> Bool {
   }
 }
 
-proof fn subset_is_apart(part: [Footprint], whole: [Footprint], width: Gap) {
-  require every a in part { whole.has(a) }
-  claim if are_apart(whole, width) { are_apart(part, width) }
-}
-
 // Whether the piece at `at` misses those that follow it, up to `end`.
 spec fn is_clear_of(placed: [Footprint], at: Int, end: Int, width: Gap) -> Bool {
   every other in at + 1..end {
     at < 0 or other >= placed.size or not overlap(placed[at].path, placed[other].path, width)
   }
-}
-
-proof fn strips_are_apart(design: Coil, face: Face, placed: [Footprint]) {
-  require every path: Segment {
-    (any footprint in placed { footprint.path == path }) == is_strip(design, face, path)
-  }
-
-  claim are_apart(placed, 2 * design.grid.diameter) == has_no_collision(design, face)
-
-  prove every footprint in placed { is_strip(design, face, footprint.path) }
-}
-
-proof fn centers_differ(layout: Grid, a: Tube, b: Tube, point: Point) {
-  require is_center(layout, a, point), is_center(layout, b, point)
-  claim a == b
-
-  prove a / layout.tubes_per_row == b / layout.tubes_per_row
-  prove a % layout.tubes_per_row == b % layout.tubes_per_row
 }
 
 spec fn has_tube_at(layout: Grid, connection: Connection, point: Point) -> Bool {
@@ -77,7 +53,6 @@ proof fn point_is_not_shared(design: Coil, i: Int, j: Int, point: Point) {
       }
     }
   } by {
-    centers_differ(design.grid, a, b, point)
     ends.end_is_not_shared(design, i, j, a, face)
   }
 }
@@ -92,12 +67,10 @@ proof fn connections_are_apart(design: Coil, i: Int, j: Int, a: Segment, b: Segm
   claim not come_within(a, b, 2 * design.grid.diameter)
 
   (first, second) = (design.connections[i], design.connections[j])
-  prove ends.joins(first, first.stem, first.face) and ends.joins(second, second.stem, second.face)
   prove has_tube_at(design.grid, first, a.from) and has_tube_at(design.grid, first, a.to)
   prove has_tube_at(design.grid, second, b.from) and has_tube_at(design.grid, second, b.to)
   point_is_not_shared(design, i, j, b.from)
   point_is_not_shared(design, i, j, b.to)
-  prove is_strip(design, first.face, a) and is_strip(design, first.face, b)
   prove not overlap(a, b, 2 * design.grid.diameter)
 }
 

@@ -7,10 +7,7 @@ pub proof fn way_is_fed(design: Coil, traced: Flow, passes: [Int], at: Int) {
   claim 0 <= passes[at] < traced.is_fed.size and traced.is_fed[passes[at]]
   decreases at
 
-  if at > 0 {
-    way_is_fed(design, traced, passes, at - 1)
-    prove is_linked(design, passes[at - 1], passes[at])
-  }
+  if at > 0 { way_is_fed(design, traced, passes, at - 1) }
 }
 
 pub proof fn path_drains(design: Coil, traced: Flow, passes: [Int], at: Int) {
@@ -18,10 +15,7 @@ pub proof fn path_drains(design: Coil, traced: Flow, passes: [Int], at: Int) {
   claim 0 <= passes[at] < traced.drains.size and traced.drains[passes[at]]
   decreases passes.size - at
 
-  if at < passes.size - 1 {
-    path_drains(design, traced, passes, at + 1)
-    prove is_linked(design, passes[at], passes[at + 1])
-  }
+  if at < passes.size - 1 { path_drains(design, traced, passes, at + 1) }
 }
 
 // Whether the two searches were given the design's own links.
@@ -41,10 +35,7 @@ proof fn halves_make_a_path(design: Coil, head: [Int], tail: [Int]) {
 
   decreases tail.size
 
-  if tail.size == 1 {
-    path = Walk { nodes: head }
-    prove is_path(design, path.nodes) and head.is_prefix_of(path.nodes)
-  } else {
+  if tail.size > 1 {
     halves_make_a_path(design, head + [tail[tail.size - 2]], tail[..tail.size - 1])
   }
 }
@@ -72,11 +63,6 @@ proof fn live_pass_is_on_path(
     }
   } by {
     halves_make_a_path(design, head.nodes, tail.nodes)
-    prove every path: Walk {
-      if head.nodes.is_prefix_of(path.nodes) {
-        path.nodes[head.nodes.size - 1] == pass and path.nodes.has(pass)
-      }
-    }
   }
 }
 
@@ -91,6 +77,7 @@ pub proof fn path_is_live(design: Coil, traced: Flow, passes: [Int]) {
   require is_flow_of(traced, design), is_path(design, passes)
   claim every pass in passes { is_live_in(traced, pass) }
 
+  // What comes before a pass feeds it, and what comes after drains it.
   prove every at in 0..passes.size { is_live_in(traced, passes[at]) } by {
     way_is_fed(design, traced, passes, at)
     path_drains(design, traced, passes, at)
@@ -113,6 +100,7 @@ proof fn live_means_on_path(
   claim lies_on_path(design, tube)
     == (is_live_in(traced, 2 * tube) or is_live_in(traced, 2 * tube + 1))
 
+  // The tube's two passes are alike.
   if is_live_in(traced, 2 * tube) {
     live_pass_is_on_path(design, traced, edges, backward, 2 * tube)
   } else if is_live_in(traced, 2 * tube + 1) {

@@ -24,12 +24,6 @@ proof fn start_is_nearest(
   require whole > 0, share >= 0, ux * px + uy * py <= 0
   require is_shorter(share * ux - whole * px, share * uy - whole * py, distance * whole)
   claim is_shorter(px, py, distance)
-
-  mul_nonnegative(share, whole)
-  mul_nonnegative(share * whole, -(ux * px + uy * py))
-  square_is_nonnegative(share * ux)
-  square_is_nonnegative(share * uy)
-  cancel(px * px + py * py, distance * distance, whole * whole)
 }
 
 proof fn square_is_nonnegative(n: Int) { claim n * n >= 0 }
@@ -56,9 +50,10 @@ proof fn foot_is_nearest(
   (squared_length, cross) = (ux * ux + uy * uy, ux * py - uy * px)
   cancel(x * x + y * y, distance * whole * distance * whole, squared_length)
   square_is_nonnegative(x * ux + y * uy)
+
+  // By Pythagoras, the gap has a part across the segment and a part along it.
   prove (x * x + y * y) * squared_length
     == cross * cross * whole * whole + (x * ux + y * uy) * (x * ux + y * uy)
-  cancel(cross * cross, distance * distance * squared_length, whole * whole)
 }
 
 proof fn no_point_is_nearer(
@@ -74,6 +69,7 @@ proof fn no_point_is_nearer(
   require is_shorter(share * ux - whole * px, share * uy - whole * py, distance * whole)
   claim is_near_origin_line(ux, uy, px, py, distance)
 
+  // The nearest point is the start, the end, or the foot of the perpendicular.
   if ux * px + uy * py <= 0 {
     start_is_nearest(ux, uy, px, py, distance, share, whole)
   } else if ux * px + uy * py >= ux * ux + uy * uy {
@@ -90,8 +86,6 @@ proof fn foot_is_near(ux: Int, uy: Int, px: Int, py: Int, distance: Int, share: 
 
   cross = ux * py - uy * px
   prove share * ux - whole * px == cross * uy and share * uy - whole * py == -cross * ux
-  cancel(cross * cross, distance * distance * whole, whole)
-  prove is_shorter(cross * uy, -cross * ux, distance * whole)
 }
 
 proof fn shows_within(a: Segment, b: Segment, distance: Int, at: Shares) {

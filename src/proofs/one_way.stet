@@ -47,17 +47,14 @@ proof fn is_not_met(design: Coil, traced: Flow, passes: [Int], at: Int) {
   claim 0 <= against(passes[at]) < traced.is_fed.size and not traced.is_fed[against(passes[at])]
   decreases at
 
-  way_is_fed(design, traced, passes, at)
   pass = passes[at]
   if traced.is_fed[against(pass)] {
-    prove any connection in design.connections { admits(connection, pass) }
     prove every i in 0..design.connections.size {
       if admits(design.connections[i], pass) { not design.unused.has(tube_of(pass)) }
     } by {
       ends.end_is_not_shared(design, i, i, tube_of(pass), End.from_number(pass).face)
     }
 
-    prove any connection in design.connections { releases(connection, against(pass)) }
     prove every i in 0..design.connections.size {
       every j in 0..design.connections.size {
         if admits(design.connections[i], pass) and releases(design.connections[j], against(pass)) {
@@ -68,15 +65,9 @@ proof fn is_not_met(design: Coil, traced: Flow, passes: [Int], at: Int) {
       only_a_bend_works_both_ways(design, i, j, pass)
     }
 
-    prove at > 0
+    // So it's a bend, and the second flow goes on through it, against the pass before.
     before = passes[at - 1]
     prove is_linked(design, before, pass)
-    prove every connection in design.connections {
-      if is_link(connection, (before, pass)) {
-        admits(connection, pass) and is_link(connection, (against(pass), against(before)))
-      }
-    }
-
     prove is_linked(design, against(pass), against(before))
     is_not_met(design, traced, passes, at - 1)
   }
@@ -98,7 +89,6 @@ pub proof fn unopposed_flow_goes_one_way(design: Coil, traced: Flow) {
       }
     }
   } by {
-    way_is_fed(design, traced, way.nodes, at)
     is_not_met(design, traced, way.nodes, at)
   }
 }

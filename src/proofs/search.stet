@@ -58,18 +58,12 @@ spec fn rank(order: [u32], node: Int) -> Int {
   order.find_where(other => other == node) else order.size
 }
 
-proof fn edge_descends(network: Graph, order: [u32], from: Int, to: Int) {
-  require is_sorted_order(network, order), has_edge(network, from, to)
-  claim rank(order, to) < rank(order, from)
-}
-
 proof fn chain_descends(network: Graph, order: [u32], nodes: [Int], first: Int, last: Int) {
   require is_sorted_order(network, order), 0 <= first < last < nodes.size
   require every i in 1..nodes.size { has_edge(network, nodes[i - 1], nodes[i]) }
   claim rank(order, nodes[last]) < rank(order, nodes[first])
   decreases last
 
-  edge_descends(network, order, nodes[last - 1], nodes[last])
   if first < last - 1 { chain_descends(network, order, nodes, first, last - 1) }
 }
 

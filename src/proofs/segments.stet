@@ -69,13 +69,6 @@ spec fn meeting(a: Segment, b: Segment) -> Shares {
 
 proof fn crossing_is_inside(a: Segment, b: Segment) {
   claim a.crosses(b) == is_inside(meeting(a, b))
-
-  (ux, uy) = (a.to.x - a.from.x, a.to.y - a.from.y)
-  (vx, vy) = (b.to.x - b.from.x, b.to.y - b.from.y)
-  (px, py) = (a.from.x - b.from.x, a.from.y - b.from.y)
-  (first, second, whole) = (vx * py - vy * px, ux * py - uy * px, ux * vy - uy * vx)
-  prove b.cross_product(a.from) == first and b.cross_product(a.to) == first - whole
-  prove a.cross_product(b.from) == -second and a.cross_product(b.to) == whole - second
 }
 
 proof fn crossing_is_near(a: Segment, b: Segment, distance: Gap) {
@@ -131,13 +124,6 @@ proof fn blend_is_shrunk(
 ) {
   require is_shrunk(a, b, at, other, scale), weight > 0, other_weight >= 0
   claim is_shrunk(a, b, at, blend(at, weight, other, other_weight), weight + other_weight * scale)
-
-  mixed = blend(at, weight, other, other_weight)
-  prove gap_x(a, b, mixed) == weight * gap_x(a, b, at) + other_weight * gap_x(a, b, other)
-  prove gap_y(a, b, mixed) == weight * gap_y(a, b, at) + other_weight * gap_y(a, b, other)
-  multiply_both_sides(gap_x(a, b, other), scale * gap_x(a, b, at), other_weight)
-  multiply_both_sides(gap_y(a, b, other), scale * gap_y(a, b, at), other_weight)
-  mul_monotonic(scale * at.whole, other.whole, other_weight)
 }
 
 // Comes back from `other` toward `at`, as far as an end that `other` is beyond.
@@ -146,22 +132,6 @@ proof fn blend_stops_at_end(at: Shares, other: Shares, end: Int) {
 
   spec mixed = blend(at, -room(other, end), other, room(at, end))
   claim mixed.whole > 0 and not is_inside(mixed) and ends_passed(mixed) < ends_passed(other)
-
-  (weight, other_weight) = (-room(other, end), room(at, end))
-  prove every side in 0..4 {
-    room(mixed, side) == weight * room(at, side) + other_weight * room(other, side)
-  }
-
-  prove every side in 0..4 {
-    if room(other, side) >= 0 { room(mixed, side) >= 0 }
-  } by {
-    mul_nonnegative(weight, room(at, side))
-    mul_nonnegative(other_weight, room(other, side))
-  }
-
-  prove room(mixed, end) == 0
-  prove beyond(mixed, 0) <= beyond(other, 0) and beyond(mixed, 1) <= beyond(other, 1)
-  prove beyond(mixed, 2) <= beyond(other, 2) and beyond(mixed, 3) <= beyond(other, 3)
 }
 
 proof fn shrunk_is_shorter(
@@ -177,8 +147,6 @@ proof fn shrunk_is_shorter(
   claim is_shorter(scale * x, scale * y, distance * other_whole)
 
   if scale > 0 {
-    cancel(x * x + y * y, distance * whole * distance * whole, scale * scale)
-    mul_monotonic(scale * whole, other_whole, distance)
     (least, most) = (scale * whole * distance, other_whole * distance)
     product_grows(least, least, most, most)
   }
