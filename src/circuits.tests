@@ -1,3 +1,5 @@
+import ./model
+import ./random_coils { Mistakes, random_coil }
 import ./samples { coil_of }
 
 fn listing(lines: Str) -> List<Text> {
@@ -39,4 +41,20 @@ test "a loop is followed once" {
     "  front inlet > A1 > back outlet, and into A2 (1 tube)",
     "  A2 > into A1 (1 tube)",
   ]
+}
+
+test "the runs follow the model's flow, and miss none of it" (seed: u64, mistakes: Mistakes) {
+  design = random_coil(seed, mistakes)
+  var listed = List<(Tube, Tube)>(), tubes = List<Tube>()
+  for run in runs(flow.follow(design)) {
+    tubes.extend(run.tubes)
+    for at in 1..run.tubes.size { listed.push((run.tubes[at - 1], run.tubes[at])) }
+    for next in run.next { listed.push((run.tubes[run.tubes.size - 1], next)) }
+  }
+
+  fed = model.fed_entries(design)
+  links =
+    fed.flat_map(entry => model.next_entries(design, entry).map(next => (entry.tube, next.tube)))
+  expect tubes.sorted() == fed.map(entry => entry.tube).sorted()
+  expect listed.sorted() == links.sorted()
 }
