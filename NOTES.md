@@ -13,7 +13,8 @@
 ## Rules that must always hold
 1. A coil never passes unless every used tube has exactly one connection at each end.
 2. A coil never passes unless every used tube lies on a path from an inlet to an outlet.
-3. Flow always leaves a tube on the face opposite to the one where it entered.
+3. Flow always leaves a tube on the face opposite to the one where it entered. In a coil that passes,
+   it goes only one way in each tube, and never comes back to one.
 4. A bend passes only if a stocked size spans its two tubes.
 5. A coil never passes if two connections need the same space on a face.
 6. A coil never passes if one way through it is much longer than another.
@@ -30,6 +31,7 @@
 - Flow is followed through every connection as it's written, even at a crowded end or an unused tube.
 - A bend is as wide as a tube. It may touch another connection, or pass over an unused tube.
 - Every bend that collides is named, but a pair is left out if both of its bends have been named.
-- A design is refused, with its first mistake only, if it names a tube that isn't in the grid, names
-  one twice in a line, repeats a setting, or has tubes so fat that they overlap.
+- A design is refused if it names a tube that isn't in the grid, names one twice in a line, repeats a
+  setting, or has tubes so fat that they overlap. Only one mistake is given, not always the earliest.
+- A length may also be written with a plus sign or an exponent, as in `+2.54e1`.
 - Tube names may be in either case. Keywords are in lower case.

@@ -111,19 +111,38 @@ tubes at a time. A mark such as `[O+]` stands for three or more kinds of fault a
 These are proved of every design, once it has been read. If the coil passes:
 
 - Each used tube has exactly one connection at each end, and each unused tube has none.
-- Connections lead from an inlet to each used tube, and on from it to an outlet, with the flow always
-  leaving a tube on the opposite face. That the flow never comes back to a tube is only tested.
+- Each used tube lies on a path from an inlet to an outlet, along which the flow always leaves a tube
+  on the opposite face.
+- Flow from an inlet never comes back to a tube, and goes only one way in each.
 - A stocked size spans each bend and each leg, within the tolerance, with no rounding.
-- No two bends, legs, inlets or outlets on a face meet the test for a collision. Gathering them, and
-  the geometry of that test, are only tested.
+- On each face, the center lines of two connections are at least a diameter apart at every point.
+  Nor does a leg come closer than that to the tube where another leg of its fitting ends.
+- No path from an inlet to an outlet has more tubes than another by more than `max-imbalance`. The
+  stricter rule for branches, from where they part to where they meet again, is only tested.
 
-The checks of the ends and of the sizes are also proved to find nothing in a coil that keeps their
-rules.
+The checks of the ends, the sizes and the collisions are also proved to find nothing in a coil that
+keeps their rules. That the checks of flow and of lengths pass a sound coil is only tested. When a
+design is checked, the exit code is proved to be 0 only if the coil passes.
 
-The rest is only tested: reading a design, telling the kinds of fault apart, comparing lengths, the
-list of circuits, the drawing and the exit code. Paths and lengths are compared on random coils with
-a model that lists every path, and collisions with one that measures the gaps. Indexes and arithmetic
-are checked at run time wherever they aren't proved safe.
+The proofs start from what the reader returns, and stop at whether there are any faults. The rest is
+only tested, by examples and on random designs:
+
+| Job | What it's compared with |
+|-|-|
+| Reading a design | The design that the text was written from. A stray word has to be refused at its line. |
+| Passing a sound coil | Coils that are grown to keep every rule, sizes and collisions included. |
+| Which connections a collision names | A model that finds their closest points exactly, on random grids. |
+| An imbalance's place, branches and lengths | A model that lists every path. |
+| Each fault's kind, and its marks and tubes in the report | Those models, by reading the printed report back. |
+| The list of circuits | The model's flow, for the tubes and their order. |
+
+The wording of messages, and the lines that are drawn for bends, are tested by examples alone.
+
+The proofs cover the runs that finish. Indexes and arithmetic are checked at run time wherever they
+aren't proved safe. So are some answers of the graph library, which the proofs of recirculation and
+of lengths rely on: that a loop is found whenever the flow can't be put in order, and that branches
+meet no further from the outlets than they begin. If one of those checks failed, the program would
+stop with exit code 101, and pass nothing.
 
 A sound coil of a million tubes takes about two seconds. The time for collisions grows with the
 square of the number of long bends that overlap, so a tangle of 100,000 takes several seconds.
