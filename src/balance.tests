@@ -18,7 +18,7 @@ fn circuit(row: Str, length: Int) -> Text {
 }
 
 fn imbalances(lines: Str) -> List<Text> {
-  faults_in(5, 40, lines, sample => find_faults(sample, flow.follow(sample)))
+  faults_in(6, 40, lines, sample => find_faults(sample, flow.follow(sample)))
 }
 
 test "circuits may differ by the limit, and no more" {
@@ -48,6 +48,16 @@ test "branches that merge are compared, even if whole circuits are even" {
   feeds = "front inlet A1; {run("A", 2)}; front inlet B1; {run("B", 4)}; front merge A2 B4 to C1"
   expect imbalances("{feeds}; {run("C", 30)}; front outlet C30; {circuit("D", 32)}")
     == ["imbalance: from the inlets to the merge at front C1, it's 4 tubes by B4 but 2 by A2"]
+}
+
+// D leaves by an outlet of its own, and E comes from an inlet of its own.
+test "other legs of the split and the merge don't hide two uneven branches" {
+  trunks = "front inlet A1; {run("A", 40)}; {run("F", 40)}; front outlet F40"
+  others = "{run("D", 40)}; front outlet D40; front inlet E1; {run("E", 40)}"
+  fittings = "front split A40 to B1 C1 D1; front merge B2 C10 E40 to F1"
+  expect imbalances("{trunks}; {others}; {fittings}; {run("B", 2)}; {run("C", 10)}") == [
+    "imbalance: from the split at front A40 to the merge at front F1, it's 10 tubes by C1 but 2 by B1",
+  ]
 }
 
 test "a broken circuit is left out, and the rest are still compared" {
