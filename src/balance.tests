@@ -1,5 +1,5 @@
 import ./model { Fork }
-import ./random_coils { Mistakes, random_coil }
+import ./random_coils { Mistakes, random_coil, woven_coil }
 import ./samples { faults_in }
 
 // The bends that lead along a row from its first tube, which is entered at the front.
@@ -156,4 +156,31 @@ test "the random coils have imbalances with and without a split, and a merge" {
   }
 
   expect shapes.size == 4 and shapes.all((_, count) => count >= 20)
+}
+
+fn imbalance_count(design: Coil, max_imbalance: Percent) -> Int {
+  find_faults(Coil { ..design, max_imbalance }, flow.follow(design)).size
+}
+
+test "a coil is even just when any two ways between the same places are" (seed: u64) {
+  for design in [random_coil(seed, []), woven_coil(seed)] {
+    limit = model.least_limit(model.model_of(design).paths)
+    expect imbalance_count(design, limit) == 0
+    if limit > 0 { expect imbalance_count(design, limit - 1) > 0 }
+  }
+}
+
+test "the woven coils often have their worst branches where not all of them meet" {
+  var hidden_count = 0
+  for seed in 0..200 {
+    paths = model.model_of(woven_coil(u64(seed))).paths
+    limit = model.least_limit(paths) - 1
+    if limit >= 0
+        and model.uneven_forks(paths, limit).is_empty()
+        and model.uneven_forks(paths.map(path => path.reversed()), limit).is_empty() {
+      hidden_count += 1
+    }
+  }
+
+  expect hidden_count >= 20
 }

@@ -60,9 +60,30 @@ fn part_unevenly(ways: [List<Int>], limit: Int) -> Bool {
   false
 }
 
+// The least limit that these paths keep. Any two ways from one place to another are compared,
+// whatever else is joined to them. A place is a tube, or none for the inlets or the outlets.
+pub fn least_limit(paths: [List<Int>]) -> Int {
+  var lengths = Map<(Int?, Int?), List<Int>>()
+  for path in paths {
+    for from in -1..path.size {
+      for to in from + 2..=path.size {
+        lengths.get_or_insert((path.get(from), path.get(to)), []).push_unique(to - from - 1)
+      }
+    }
+  }
+
+  var limit = 0
+  for _, found in lengths {
+    for a in found {
+      for b in found { limit = max(limit, (100 * (a - b)).ceil_div(b)) }
+    }
+  }
+
+  limit
+}
+
 pub fn is_balanced(design: Coil, model: Model) -> Bool {
-  uneven_forks(model.paths, design.max_imbalance).is_empty()
-    and uneven_forks(model.paths.map(path => path.reversed()), design.max_imbalance).is_empty()
+  least_limit(model.paths) <= design.max_imbalance
 }
 
 // The ends where flow enters its next tubes, after it has entered this one.

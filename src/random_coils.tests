@@ -75,16 +75,58 @@ table turned_around(fitting: Fitting) -> Fitting {
   :merge  => :split
 }
 
+fn Builder.finish(edit self, mistakes: [Mistake]) -> Coil {
+  for end in copy @exits { @connect(end.face, :outlet, end.tube, []) }
+  for mistake in mistakes { @make(mistake) }
+  limit = [0, 25, 50, 100, 300][@rng.below(5)]
+  Coil { ..coil_of(1, @tube_count, "max-imbalance {limit}"), connections: @connections }
+}
+
 pub fn random_coil(seed: u64, mistakes: [Mistake]) -> Coil {
   var builder = Builder { rng: random.new(seed) }
   for _ in 0..=builder.rng.below(24) { builder.grow() }
-  for end in copy builder.exits { builder.connect(end.face, :outlet, end.tube, []) }
-  for mistake in mistakes { builder.make(mistake) }
-  limit = [0, 25, 50, 100, 300][builder.rng.below(5)]
-  Coil {
-    ..coil_of(1, builder.tube_count, "max-imbalance {limit}"),
-    connections: builder.connections,
+  builder.finish(mistakes)
+}
+
+// Leads flow into a new run of tubes, which ends on the front face, and returns its first tube.
+fn Builder.new_run(edit self, length: Int) -> Tube {
+  first = @new_tube(:front)
+  for _ in 1..length {
+    end = @exits.pop() else panic("a new tube has an exit")
+    @connect(end.face, :bend, end.tube, [@new_tube(end.face)])
   }
+
+  first
+}
+
+// A soundly wired coil in stages, each of which splits every run and merges the legs at random. So
+// some legs of a split meet sooner than others, and some never do.
+pub fn woven_coil(seed: u64) -> Coil {
+  var builder = Builder { rng: random.new(seed) }
+  for _ in 0..builder.rng.between(1, 3) { builder.connect(:front, :inlet, builder.new_run(12), []) }
+  for _ in 0..builder.rng.between(1, 2) {
+    for end in replace(edit builder.exits, []) {
+      legs = List.filled_by(
+        builder.rng.between(2, 3),
+        _ => builder.new_run([2, 4, 4, 4, 6][builder.rng.below(5)]),
+      )
+      builder.connect(:front, :split, end.tube, legs)
+    }
+
+    builder.rng.shuffle(edit builder.exits)
+    waiting = replace(edit builder.exits, []).map(end => end.tube)
+    for legs in waiting.chunks(builder.rng.between(2, 3)) {
+      fitting: Fitting = if legs.size > 1 { :merge } else { :bend }
+      builder.connect(
+        :front,
+        fitting,
+        builder.new_run([2, 10, 12][builder.rng.below(3)]),
+        copy legs,
+      )
+    }
+  }
+
+  builder.finish([])
 }
 
 // Moves a coil's tubes to random places in a larger grid. A few tubes are listed wrongly, as used

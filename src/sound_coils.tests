@@ -86,11 +86,6 @@ pub fn sound_coil(edit rng: Rng) -> Coil {
   }
 
   fill_stock(edit rng, edit design)
-  ways = model.model_of(design)
-  limits = List.filled_by(10_000, limit => limit)
-  design.max_imbalance = limits.partition_point(limit => {
-    not model.is_balanced(Coil { ..design, max_imbalance: limit }, ways)
-  })
-
+  design.max_imbalance = model.least_limit(model.model_of(design).paths)
   design
 }
