@@ -17,14 +17,17 @@
    it goes only one way in each tube, and never comes back to one.
 4. A bend passes only if a stocked size spans its two tubes.
 5. A coil never passes if two connections need the same space on a face.
-6. A coil never passes if one way through it is much longer than another.
+6. A coil never passes if one way through it is much longer than another, or if one way from a split
+   to a merge is, whatever else is joined to them.
 7. A sound coil passes, and every fault at a tube is marked on the drawing.
 
 ## Other rules
 - Every tube that isn't listed as `unused` is a used tube.
-- Branches are measured from where they part to where they all meet again, or to their outlets. Those
+- Branches are measured from where they part to where they meet again, or to their outlets. Those
   that merge are measured back to where they parted, or to their inlets. All the inlets are taken to
   share one supply, so separate circuits are compared too.
+- An imbalance names and marks just one pair of branches. A merge where only some of a split's branches
+  meet may go unnamed until that split's other imbalance is mended.
 - Only tubes that are on a path count toward a length. No lengths are compared while the coil has a
   crowded end or a recirculation on a path, since its branches aren't defined then.
 - Recirculation is a fault even if each tube in the loop also lies on a path.

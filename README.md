@@ -132,6 +132,7 @@ only tested, by examples and on random designs:
 | Reading a design | The design that the text was written from. A stray word has to be refused at its line. |
 | Passing a sound coil | Coils that are grown to keep every rule, sizes and collisions included. |
 | Which connections a collision names | A model that finds their closest points exactly, on random grids. |
+| Whether branches are even | A model that compares every two ways between the same places. |
 | An imbalance's place, branches and lengths | A model that lists every path. |
 | Each fault's kind, and its marks and tubes in the report | Those models, by reading the printed report back. |
 | The list of circuits | The model's flow, for the tubes and their order. |
@@ -145,4 +146,6 @@ meet no further from the outlets than they begin. If one of those checks failed,
 stop with exit code 101, and pass nothing.
 
 A sound coil of a million tubes takes about two seconds. The time for collisions grows with the
-square of the number of long bends that overlap, so a tangle of 100,000 takes several seconds.
+square of the number of long bends that overlap, so a tangle of 100,000 takes several seconds. The time
+for lengths grows with the square of the size of a mesh, in which unequal branches keep splitting and
+merging with their neighbors. A mesh of 10,000 tubes takes about a second.

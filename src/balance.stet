@@ -1,7 +1,8 @@
 // Compares the lengths, in tubes, of the branches that share a flow.
 //
 // Branches are measured from where they part to where they all meet again, so that a long shared
-// trunk can't hide a difference. All the inlets count as one place, and so do all the outlets.
+// trunk can't hide a difference, and also to each merge where just some of them meet. All the
+// inlets count as one place, and so do all the outlets.
 
 part proofs/balance
 
@@ -10,7 +11,7 @@ import ./coil { Coil, End, Percent }
 import ./ends
 import ./faults { Branch, Fault, Imbalance }
 import ./flow { Flow }
-import ./search { Edge, Walk }
+import ./search { Edge, Region, Walk }
 
 // Whether one length is at most `percent` percent more than another.
 pub spec fn is_within(length: Int, percent: Int, other: Int) -> Bool {
@@ -37,6 +38,8 @@ fn is_uneven(shorter: Size, longer: Size, max_imbalance: Percent) -> Bool {
 
 // The fewest and the most tubes on the ways from one place to another.
 data Lengths { least: Size, most: Size }
+
+fn Lengths.spread(self) -> Int { @most - @least }
 
 // The first node of a branch, and its length.
 data Way { node: Int, length: Size }
@@ -200,6 +203,49 @@ fn Routes.new(traced: Flow) -> Routes {
   Routes { network: search.graph_of(sink + 1, edges), source, sink }
 }
 
+// Finds a merge before the join where some of a split's branches meet unevenly. Only the flow from
+// this split is kept, so that the merge is measured back to it and no further.
+fn Routes.uneven_merge_after(
+  self,
+  lengths: [Lengths],
+  split: Size,
+  join: Size,
+  max_imbalance: Percent,
+) -> Fault? {
+  // No two ways from the split differ by more than the spread. So of two that are uneven, the
+  // shorter has less than `100 * spread / max_imbalance` tubes, and the search can stop soon after
+  // that.
+  spread = lengths[split].spread() - lengths[join].spread()
+  if spread == 0 { return none }
+  reach = if max_imbalance == 0 {
+    lengths[split].most
+  } else {
+    (100 * spread).ceil_div(max_imbalance) + spread
+  }
+
+  Region { network, nodes } = search.region_after(@network, split, join, reach)
+  merges = uneven_forks(network.reversed(), 0, max_imbalance)
+  merge = try merges.first_where(uneven => uneven.join == 0)
+  shorter = Way { ..merge.shorter, node: nodes[merge.shorter.node] }
+  longer = Way { ..merge.longer, node: nodes[merge.longer.node] }
+  @imbalance(split, nodes[merge.fork], shorter.at_exit(), longer.at_exit())
+}
+
+// Looks for an uneven merge after each split that no fault names yet.
+fn Routes.uneven_merges(self, named: Set<Int>, max_imbalance: Percent) -> List<Fault> {
+  splits = List
+    .filled_by(@source, pass => pass)
+    .filter(pass => search.successors(@network, pass).size > 1 and not named.has(pass))
+  if splits.is_empty() { return [] }
+
+  lengths = lengths_to_goal(@network)
+  joins = @network.reversed().dominators(@sink)
+  splits.filter_map(split => {
+    join = joins.immediate_dominator(split) else panic("every split leads to an outlet")
+    @uneven_merge_after(lengths, split, join, max_imbalance)
+  })
+}
+
 fn Routes.imbalance(self, from: Int, to: Int, shorter: Branch, longer: Branch) -> Fault {
   :imbalance(Imbalance {
     split: if from == @source { none } else { End.from_number(from).opposite() },
@@ -244,10 +290,12 @@ pub fn find_faults(design: Coil, traced: Flow) -> List<Fault> {
   // Seen from downstream, a merge is a fork too.
   for merge in uneven_forks(routes.network.reversed(), routes.source, design.max_imbalance) {
     if reported.has((merge.join, merge.fork)) { continue }
+    reported.add((merge.join, merge.fork))
     found.push(
       routes.imbalance(merge.join, merge.fork, merge.shorter.at_exit(), merge.longer.at_exit())
     )
   }
 
-  found
+  named = Set.of(reported.map(((split, _)) => split))
+  found + routes.uneven_merges(named, design.max_imbalance)
 }

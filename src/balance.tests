@@ -56,7 +56,15 @@ test "other legs of the split and the merge don't hide two uneven branches" {
   others = "{run("D", 40)}; front outlet D40; front inlet E1; {run("E", 40)}"
   fittings = "front split A40 to B1 C1 D1; front merge B2 C10 E40 to F1"
   expect imbalances("{trunks}; {others}; {fittings}; {run("B", 2)}; {run("C", 10)}") == [
-    "imbalance: from the split at front A40 to the merge at front F1, it's 10 tubes by C1 but 2 by B1",
+    "imbalance: from the split at front A40 to the merge at front F1, it's 10 tubes by C10 but 2 by B2",
+  ]
+}
+
+test "uneven branches aren't blamed on an even split above them" {
+  outer = "back inlet A1; front split A1 to B1 C1; {run("B", 40)}; front outlet B40; {run("C", 2)}"
+  inner = "front split C2 to D1 E1; {run("D", 2)}; {run("E", 4)}; front merge D2 E4 to F1"
+  expect imbalances("{outer}; {inner}; {run("F", 36)}; front outlet F36") == [
+    "imbalance: from the split at front C2 to the merge at front F1, it's 4 tubes by E1 but 2 by D1",
   ]
 }
 
@@ -116,10 +124,22 @@ fn compare_with_model(design: Coil) -> List<Imbalance> {
 
   paths = model.model_of(design).paths
   splits = model.uneven_forks(paths, design.max_imbalance)
-  merges = model.uneven_forks(paths.map(path => path.reversed()), design.max_imbalance)
-  expected = Set.of(
+  var merges = model.uneven_forks(paths.map(path => path.reversed()), design.max_imbalance)
+  var expected = Set.of(
     splits.map(fork => (fork.start, fork.meeting)) + merges.map(fork => (fork.meeting, fork.start))
   )
+
+  // A split that isn't named so far is named with one of its uneven merges, if it has any.
+  for tube in 0..design.grid.tube_count() {
+    choices = model.uneven_merges_after(paths, tube, design.max_imbalance)
+    if choices.is_empty() or expected.any(limits => limits.0 == tube) { continue }
+    chosen = choices.first_where(
+      fork => found.any(one => one.limits() == (fork.meeting, fork.start))
+    ) else choices[0]
+    expected.add((chosen.meeting, chosen.start))
+    merges.push(chosen)
+  }
+
   expect Set.of(found.map(imbalance => imbalance.limits())) == expected
   expect found.size == expected.size
 
@@ -145,6 +165,7 @@ fn compare_with_model(design: Coil) -> List<Imbalance> {
 test "imbalances have the model's places, branches and lengths" (seed: u64, mistakes: Mistakes) {
   _ = compare_with_model(random_coil(seed, []))
   _ = compare_with_model(random_coil(seed, mistakes))
+  _ = compare_with_model(woven_coil(seed))
 }
 
 test "the random coils have imbalances with and without a split, and a merge" {

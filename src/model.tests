@@ -160,3 +160,16 @@ pub fn uneven_forks(paths: [List<Int>], limit: Int) -> List<Fork> {
     Fork { start: fork.start, meeting, ways }
   })
 }
+
+// The merges where only some of the ways from a tube meet, and are too unequal since that tube.
+// Each is seen from downstream, so it starts at its merge and its ways run backward.
+pub fn uneven_merges_after(paths: [List<Int>], tube: Int, limit: Int) -> List<Fork> {
+  ways = paths.filter_map(path => path[(try path.find(tube)) + 1..].reversed())
+  uneven_forks(ways, limit)
+    .filter(
+      fork => fork.meeting is none
+        and fork.start is some(merge)
+        and not ways.all(way => way.has(merge))
+    )
+    .map(fork => Fork { ..fork, meeting: tube })
+}
