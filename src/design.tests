@@ -31,6 +31,11 @@ test "comments, blank lines, tabs and CR LF are ignored" {
     == [Connection { face: :back, fitting: :bend, stem: 0, branches: [5], line: 3 }]
 }
 
+test "a comment ends at a lone CR, as it does in an editor" {
+  expect coil_of(2, 4, "# Keep these close\rmax-imbalance 10%").max_imbalance == 10
+  expect complaint_about(design_text(2, 4, "# A coil").replace("\n", "\r")) == "accepted"
+}
+
 test "a merge's stem is its last tube, and a split's is its first" {
   connections = coil_of(2, 4, "front merge B1 B2 to A2; back split A2 to B1 B2").connections
   expect connections.all(connection => connection.stem == 1 and connection.branches == [4, 5])
