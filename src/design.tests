@@ -1,6 +1,6 @@
 import random { Rng }
 import ./measures
-import ./random_designs { Written, random_grid, scattered, write_out }
+import ./random_designs { Written, join_lines, random_grid, scattered, write_out }
 import ./samples { coil_of, design_text }
 
 fn complaint_about(text: Str) -> Text {
@@ -103,14 +103,15 @@ test "every line reaches the checks as it was written" (seed: u64) {
 
 test "a stray word is refused at its line, wherever it stands" (seed: u64) {
   var rng = random.new(seed)
-  lines = random_file(edit rng).text.lines().map(line => copy line)
+  text = random_file(edit rng).text.replace("\r\n", "\n").replace("\r", "\n")
+  lines = text.lines().map(line => copy line)
   for at, line in lines {
     words = line.cut('#').0.words().list()
     cut = rng.between(0, words.size)
     stray =
       "{words[..cut].join(" ")} {["oops", "to", "A0", "-1"][rng.below(4)]} {words[cut..].join(" ")}"
     damaged = lines[..at] + [stray] + lines[at + 1..]
-    expect complaint_about(damaged.join("\n")).starts_with("{at + 1}: ")
+    expect complaint_about(join_lines(edit rng, damaged)).starts_with("{at + 1}: ")
   }
 }
 

@@ -136,6 +136,22 @@ fn write_settings(edit rng: Rng, design: Coil) -> List<Text> {
   lines
 }
 
+// Each line may end in its own way, as in a file that was pasted together from several.
+pub fn join_lines(edit rng: Rng, lines: [Text]) -> Text {
+  endings: List<Str> = ["\n", "\r\n", "\r"]
+  used = rng.sample(endings, rng.between(1, 3))
+  var text = copy lines[0]
+  for line in lines[1..] {
+    ending = used[rng.below(used.size)]
+
+    // An empty line between CR and LF would be no line at all.
+    text.add(if text.ends_with("\r") and ending == "\n" { "\r\n" } else { ending })
+    text.add(line)
+  }
+
+  text
+}
+
 // `design` is what the text says. Its connections are in the order of their lines, and know them.
 pub data Written { text: Text, design: Coil }
 
@@ -161,5 +177,5 @@ pub fn write_out(edit rng: Rng, design: Coil) -> Written {
   }
 
   if rng.chance(0.5) { lines.push("") }
-  Written { text: lines.join(["\n", "\r\n"][rng.below(2)]), design: Coil { ..design, connections } }
+  Written { text: join_lines(edit rng, lines), design: Coil { ..design, connections } }
 }
