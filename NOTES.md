@@ -37,4 +37,5 @@
 - A design is refused if it names a tube that isn't in the grid, names one twice in a line, repeats a
   setting, or has tubes so fat that they overlap. Only one mistake is given, not always the earliest.
 - A length may also be written with a plus sign or an exponent, as in `+2.54e1`.
+- A line ends with LF, CR LF or CR, and one file may mix them.
 - Tube names may be in either case. Keywords are in lower case.

@@ -156,7 +156,9 @@ fn Statement.connection(self, layout: Grid, face: Face) -> Connection {
 }
 
 pub fn parse(text: Str) -> Coil {
-  statements = read_statements(text)
+  // `lines` doesn't end a line at a lone CR, but an editor does.
+  plain = text.replace("\r\n", "\n").replace("\r", "\n")
+  statements = read_statements(plain)
   layout = read_grid(statements)
   var stock = List<Micrometers>(), unused = Set<Tube>(), connections = List<Connection>()
   for statement in statements {
