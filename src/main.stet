@@ -21,7 +21,7 @@ fn give_up(options: Options, reason: Str) -> u8 {
 
 fn check_file(options: Options) -> u8 {
   // The exit code says that a coil passed only if the checks passed the design that was read.
-  claim if result == passed {
+  claim if result == 0 {
     any design.parse(_) returned coil {
       any check.examine(examined) returned findings {
         identical(examined, coil) and findings.passes()
@@ -50,6 +50,9 @@ fn check_file(options: Options) -> u8 {
 }
 
 fn main() -> u8 {
+  // A command line that can't be read is the only way around the check.
+  claim cli.read failed _ or any check_file(_) returned code { code == result }
+
   options = cli.read<Options>("coilcheck") catch e { return cli.report(e) }
   check_file(options)
 }
