@@ -9,6 +9,14 @@
   number, so a size may be off by 0.1 mm, unless the design sets another tolerance.
 - **What are splits and merges made of?** Each leg, from the stem to a branch, is judged as a bend.
 - **Does stock run out?** The spec speaks only of sizes, so there are as many of each as are needed.
+- **Is an unused tube in the way?** It's taken to be absent or flush with the face, so a bend may pass
+  straight over it. If its end stands out, the factory couldn't fit that bend.
+- **How narrow may a split or a merge be?** Its legs may overlap each other, as long as each keeps a
+  diameter from the others' tubes. There's no least angle.
+- **Do all the inlets share one supply?** They're taken to, so separate circuits are compared. A coil
+  with a small separate circuit, such as a subcooler, fails unless the limit is raised for all.
+- **Should every uneven circuit be marked?** An imbalance names just one pair, so if three circuits are
+  too short, it takes three runs to be told of each.
 
 ## Rules that must always hold
 1. A coil never passes unless every used tube has exactly one connection at each end.
@@ -24,15 +32,14 @@
 ## Other rules
 - Every tube that isn't listed as `unused` is a used tube.
 - Branches are measured from where they part to where they meet again, or to their outlets. Those
-  that merge are measured back to where they parted, or to their inlets. All the inlets are taken to
-  share one supply, so separate circuits are compared too.
-- An imbalance names and marks just one pair of branches. A merge where only some of a split's branches
-  meet may go unnamed until that split's other imbalance is mended.
+  that merge are measured back to where they parted, or to their inlets.
+- A merge where only some of a split's branches meet may go unnamed until that split's other imbalance
+  is mended.
 - Only tubes that are on a path count toward a length. No lengths are compared while the coil has a
   crowded end or a recirculation on a path, since its branches aren't defined then.
 - Recirculation is a fault even if each tube in the loop also lies on a path.
 - Flow is followed through every connection as it's written, even at a crowded end or an unused tube.
-- A bend is as wide as a tube. It may touch another connection, or pass over an unused tube.
+- A bend is as wide as a tube. It may touch another connection.
 - Every bend that collides is named, but a pair is left out if both of its bends have been named.
 - A design is refused if it names a tube that isn't in the grid, names one twice in a line, repeats a
   setting, or has tubes so fat that they overlap. Only one mistake is given, not always the earliest.

@@ -145,7 +145,7 @@ of lengths rely on: that a loop is found whenever the flow can't be put in order
 meet no further from the outlets than they begin. If one of those checks failed, the program would
 stop with exit code 101, and pass nothing.
 
-A sound coil of a million tubes takes about two seconds. The time for collisions grows with the
-square of the number of long bends that overlap, so a tangle of 100,000 takes several seconds. The time
-for lengths grows with the square of the size of a mesh, in which unequal branches keep splitting and
-merging with their neighbors. A mesh of 10,000 tubes takes about a second.
+A sound coil of a million tubes takes a few seconds. Two things take time that grows with the square of
+their size. One is a tangle of long bends that overlap, where 100,000 take several seconds. The other
+is a mesh of unequal branches that keep splitting and merging with their neighbors, where 10,000 tubes
+take about a second.
