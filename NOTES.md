@@ -1,35 +1,42 @@
 # Notes
 
 ## Open questions about the spec
-- **May one bend pass over another?** A factory can sometimes nest a low bend under a tall one, but
-  the spec gives no heights. Bends are judged flat, as seen on the face, so any overlap collides.
-- **How unequal is "very unequal"?** The longest branch may have 25% more tubes than the shortest,
-  unless the design sets another limit. Bends add nothing to a length.
-- **How exactly must a size span its tubes?** The distance between staggered tubes is rarely a round
-  number, so a size may be off by 0.1 mm, unless the design sets another tolerance.
-- **What are splits and merges made of?** Each leg, from the stem to a branch, is judged as a bend.
-- **Does stock run out?** The spec speaks only of sizes, so there are as many of each as are needed.
-- **Is an unused tube in the way?** It's taken to be absent or flush with the face, so a bend may pass
-  straight over it. If its end stands out, the factory couldn't fit that bend.
-- **How narrow may a split or a merge be?** Its legs may overlap each other, as long as each keeps a
-  diameter from the others' tubes. There's no least angle.
-- **Do all the inlets share one supply?** They're taken to, so separate circuits are compared. A coil
-  with a small separate circuit, such as a subcooler, fails unless the limit is raised for all.
-- **Should every uneven circuit be marked?** An imbalance names just one pair, so if three circuits are
-  too short, it takes three runs to be told of each.
+None.
 
 ## Rules that must always hold
 1. A coil never passes unless every used tube has exactly one connection at each end.
 2. A coil never passes unless every used tube lies on a path from an inlet to an outlet.
 3. Flow always leaves a tube on the face opposite to the one where it entered. In a coil that passes,
    it goes only one way in each tube, and never comes back to one.
-4. A bend passes only if a stocked size spans its two tubes.
-5. A coil never passes if two connections need the same space on a face.
+4. A bend or a leg passes only if a stocked size of its height spans its two tubes. A leg is low.
+5. A coil never passes if two connections need the same space on a face. The only overlap that's
+   allowed is a tall bend over a low bend or leg that keeps a diameter from both of its tubes.
 6. A coil never passes if one way through it is much longer than another, or if one way from a split
    to a merge is, whatever else is joined to them.
 7. A sound coil passes, and every fault at a tube is marked on the drawing.
+8. A group is never given a collision if some choice of heights would allow all of its overlaps.
+9. The parts list gives the heights that the coil passed with. It names every bend and leg exactly
+   once, with a stocked size that spans it, and its counts agree with its faces.
 
 ## Other rules
+- The longest branch may have 25% more tubes than the shortest, unless the design sets another limit.
+  Bends add nothing to a length.
+- A size may be off by 0.1 mm, unless the design sets another tolerance.
+- Each leg of a split or a merge, from the stem to a branch, is judged as a low bend.
+- Stock doesn't run out: there are as many of each size as are needed.
+- An unused tube isn't in the way, so a bend of either height may pass straight over it.
+- The legs of one fitting may overlap each other, as long as each keeps a diameter from the others'
+  tubes. There's no least angle.
+- All the inlets share one supply, so separate circuits are compared, even a small one such as a
+  subcooler.
+- An imbalance names just one pair, so several short circuits may take several runs to find.
+- Each group takes the choice of heights with the fewest tall bends. In a tie, its first-written bend
+  stays low. If no choice works, none of its bends is tall, and all of its overlaps are collisions.
+- A bend that only a tall size spans has no S fault, even if its group has collisions. One that no
+  size spans is low, so a tall bend may cross it.
+- A part gets the nearest size of its height that spans it, and in a tie the smaller.
+- In the parts list, legs with the same size and first tube are in the order of their second tubes.
+  Its counts are plain digits, with no commas.
 - Every tube that isn't listed as `unused` is a used tube.
 - Branches are measured from where they part to where they meet again, or to their outlets. Those
   that merge are measured back to where they parted, or to their inlets.
