@@ -47,7 +47,8 @@ Rows are lettered from A, and the tubes in each are numbered from 1. Lines may c
 | `tube-pitch MM`, `row-pitch MM` | The distance between centers along a row, and between rows. Required. |
 | `diameter MM` | The outside diameter of the tubes and bends. Required. |
 | `shifted even` or `odd` | Which rows sit half a pitch further along: B, D and so on (`even`, the default), or A, C and so on. |
-| `stock MM ...` | The sizes of bend in stock, from center to center. May be repeated. |
+| `stock MM ...` | The sizes of low bend in stock, from center to center. May be repeated. |
+| `tall-stock MM ...` | The sizes of tall bend in stock. May be repeated. |
 | `tolerance MM` | How far a size may be from the distance that it spans. The default is 0.1. |
 | `max-imbalance N%` | How much longer one branch may be than another. The default is 25%. |
 | `unused TUBE ...` | Tubes that are left out on purpose. May be repeated. |

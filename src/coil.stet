@@ -78,10 +78,11 @@ pub type Percent = Int where it >= 0
 
 pub data Coil {
   grid: Grid,
-  stock: List<Micrometers>,  // the span of each size of bend, from center to center
-  tolerance: Micrometers,    // how far a size may be from the distance that it has to span
-  max_imbalance: Percent,    // how much longer one branch may be than another
-  unused: Set<Tube>,         // the tubes that are left out on purpose
+  stock: List<Micrometers>,       // the span of each size of low bend, from center to center
+  tall_stock: List<Micrometers>,  // the same for tall bends, which can cross over low ones
+  tolerance: Micrometers,         // how far a size may be from the distance that it has to span
+  max_imbalance: Percent,         // how much longer one branch may be than another
+  unused: Set<Tube>,              // the tubes that are left out on purpose
   connections: List<Connection>,
 }
 

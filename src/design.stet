@@ -18,8 +18,8 @@ fn Statement.error(self, take message: Text) -> InvalidDesign {
 }
 
 const keywords: List<Text> = [
-  "rows", "tubes-per-row", "tube-pitch", "row-pitch", "diameter", "shifted", "stock", "tolerance",
-  "max-imbalance", "unused", "front", "back",
+  "rows", "tubes-per-row", "tube-pitch", "row-pitch", "diameter", "shifted", "stock", "tall-stock",
+  "tolerance", "max-imbalance", "unused", "front", "back",
 ]
 
 fn read_statements(text: Str) -> List<Statement> {
@@ -127,6 +127,10 @@ fn Statement.tubes(self, layout: Grid, names: [Str]) -> List<Tube> {
   tubes.keys()
 }
 
+fn Statement.sizes(self) -> List<Micrometers> {
+  @values.map(value => Setting { line: @line, keyword: "a stocked size", value }.length())
+}
+
 table usage(fitting: Fitting) -> Str {
   :inlet  => "an inlet has one tube, as in 'inlet A1'"
   :outlet => "an outlet has one tube, as in 'outlet A1'"
@@ -160,16 +164,17 @@ pub fn parse(text: Str) -> Coil {
   plain = text.replace("\r\n", "\n").replace("\r", "\n")
   statements = read_statements(plain)
   layout = read_grid(statements)
-  var stock = List<Micrometers>(), unused = Set<Tube>(), connections = List<Connection>()
+  var stock = List<Micrometers>(), tall_stock = List<Micrometers>()
+  var unused = Set<Tube>(), connections = List<Connection>()
   for statement in statements {
     if Face.from_name(statement.keyword) is some(face) {
       connections.push(statement.connection(layout, face))
     } else if statement.keyword == "unused" {
       unused.extend(statement.tubes(layout, statement.values))
     } else if statement.keyword == "stock" {
-      for value in statement.values {
-        stock.push(Setting { line: statement.line, keyword: "a stocked size", value }.length())
-      }
+      stock.append(statement.sizes())
+    } else if statement.keyword == "tall-stock" {
+      tall_stock.append(statement.sizes())
     }
   }
 
@@ -178,6 +183,7 @@ pub fn parse(text: Str) -> Coil {
   Coil {
     grid: layout,
     stock,
+    tall_stock,
     tolerance: if tolerance is some(set) { set.length(least: 0) } else { default_tolerance },
     max_imbalance: if max_imbalance is some(set) { set.percent() } else { default_max_imbalance },
     unused,

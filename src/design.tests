@@ -25,6 +25,12 @@ test "settings may come in any order, and some have defaults" {
   expect full.stock == [44_000, 50_800, 25_400] and full.unused.keys() == [7, 0, 1]
 }
 
+test "tall sizes are kept apart from low ones, and may take several lines" {
+  sample = coil_of(2, 4, "tall-stock 44 25.4; tall-stock; tall-stock 50.8")
+  expect sample.tall_stock == [44_000, 25_400, 50_800] and sample.stock == [25_400]
+  expect coil_of(2, 4, "").tall_stock.is_empty()
+}
+
 test "comments, blank lines, tabs and CR LF are ignored" {
   text = "\u{feff}# A coil\n\n\tback  bend A1 B2# why\n" + design_text(2, 4, "")
   expect parse(text.replace("\n", "\r\n")).connections
@@ -76,7 +82,7 @@ test "a number that's out of range is refused" {
     == "2: rows has to be a whole number from 1 to 1000, not '{rows}'"
 
   size = each("0", "-1", "25.4001", "1000.001", "25,4", "99999999999999999999")
-  expect complaint("stock {size}")
+  expect complaint("{each("stock", "tall-stock")} {size}")
     == "1: a stocked size has to be a number with at most 3 decimals, from 0.001 mm to 1000 mm, not '{size}'"
 }
 
@@ -97,8 +103,12 @@ test "every line reaches the checks as it was written" (seed: u64) {
   found = parse(written.text)
 
   // The lines were shuffled, and the order of the stock means nothing.
-  expect Coil { ..found, stock: found.stock.sorted() }
-    == Coil { ..written.design, stock: written.design.stock.sorted() }
+  expect Coil { ..found, stock: found.stock.sorted(), tall_stock: found.tall_stock.sorted() }
+    == Coil {
+      ..written.design,
+      stock: written.design.stock.sorted(),
+      tall_stock: written.design.tall_stock.sorted(),
+    }
 }
 
 test "a stray word is refused at its line, wherever it stands" (seed: u64) {

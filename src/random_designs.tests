@@ -57,6 +57,7 @@ pub fn scattered(edit rng: Rng, layout: Grid, connection_count: Int) -> Coil {
   Coil {
     grid: layout,
     stock: List.filled_by(rng.below(5), _ => random_pitch(edit rng)),
+    tall_stock: List.filled_by(rng.below(5), _ => random_pitch(edit rng)),
     tolerance: [0, 100, random_pitch(edit rng)][rng.below(3)],
     max_imbalance: [0, 25, rng.below(1000)][rng.below(3)],
     unused: Set.of(random_tubes(edit rng, layout, rng.below(5))),
@@ -125,8 +126,10 @@ fn write_settings(edit rng: Rng, design: Coil) -> List<Text> {
     lines.push("max-imbalance {design.max_imbalance}%")
   }
 
-  for sizes in design.stock.chunks(rng.between(1, 3)) {
-    lines.push("stock {sizes.map(size => write_length(edit rng, size)).join(" ")}")
+  for (keyword, stocked) in [("stock", design.stock), ("tall-stock", design.tall_stock)] {
+    for sizes in stocked.chunks(rng.between(1, 3)) {
+      lines.push("{keyword} {sizes.map(size => write_length(edit rng, size)).join(" ")}")
+    }
   }
 
   for tubes in design.unused.keys().chunks(rng.between(1, 3)) {

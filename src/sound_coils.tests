@@ -75,6 +75,7 @@ pub fn sound_coil(edit rng: Rng) -> Coil {
   var design = Coil {
     grid: layout,
     stock: [],
+    tall_stock: [],
     tolerance: [1, 100, 2000][rng.below(3)],
     max_imbalance: 0,
     unused: Set.of(List.filled_by(layout.rows * layout.tubes_per_row, tube => Tube(tube))),
