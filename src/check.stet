@@ -20,7 +20,11 @@ pub fn examine(design: Coil) -> Findings {
 
   claim if result.passes() {
     every connection in design.connections {
-      every branch in connection.branches { stock.is_stocked(design, connection.stem, branch) }
+      every branch in connection.branches {
+        stock.is_stocked(design, :low, connection.stem, branch)
+          or (connection.fitting is :bend
+            and stock.is_stocked(design, :tall, connection.stem, branch))
+      }
     }
   }
 

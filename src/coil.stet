@@ -74,6 +74,8 @@ pub fn Piece.describe(self, grid: Grid) -> Text {
   "{what} (line {@line})"
 }
 
+pub type Height = low | tall
+
 pub type Percent = Int where it >= 0
 
 pub data Coil {
@@ -84,6 +86,13 @@ pub data Coil {
   max_imbalance: Percent,         // how much longer one branch may be than another
   unused: Set<Tube>,              // the tubes that are left out on purpose
   connections: List<Connection>,
+}
+
+pub fn Coil.sizes(self, height: Height) -> [Micrometers] {
+  match height {
+    :low => @stock
+    :tall => @tall_stock
+  }
 }
 
 pub fn Coil.end_count(self) -> Int { 2 * @grid.tube_count() }

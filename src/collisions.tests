@@ -96,7 +96,13 @@ test "the bends that are named are those that the model finds too close" (
 }
 
 fn strip_of(piece: Piece) -> Strip {
-  Strip { face: piece.face, from: piece.from, to: piece.to, line: piece.line }
+  Strip {
+    face: piece.face,
+    fitting: piece.fitting,
+    from: piece.from,
+    to: piece.to,
+    line: piece.line,
+  }
 }
 
 // Returns how many pieces collide.

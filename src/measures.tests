@@ -1,7 +1,7 @@
 // A plain model of a face. It calls none of the code that it checks.
 
 import big { Integer }
-import ./coil { Coil, Face }
+import ./coil { Coil, Face, Fitting }
 import ./grid { Grid }
 
 // In half micrometers.
@@ -36,13 +36,20 @@ pub fn widest_tube(layout: Grid) -> Int {
 }
 
 // What a bend or a leg covers. An inlet or an outlet goes from its tube to itself.
-pub data Strip { face: Face, from: Int, to: Int, line: Int }
+pub data Strip { face: Face, fitting: Fitting, from: Int, to: Int, line: Int }
 
 pub fn strips(design: Coil) -> List<Strip> {
   var found = List<Strip>()
   for connection in design.connections {
     stem = connection.stem
-    stub = Strip { face: connection.face, from: stem, to: stem, line: connection.line }
+    stub = Strip {
+      face: connection.face,
+      fitting: connection.fitting,
+      from: stem,
+      to: stem,
+      line: connection.line,
+    }
+
     if connection.fitting is :inlet | :outlet { found.push(stub) }
     for branch in connection.branches { found.push(Strip { ..stub, to: branch }) }
   }
@@ -113,10 +120,19 @@ pub fn colliding(design: Coil) -> List<Strip> {
   all.filter(a => all.any(b => overlap(design.grid, a, b)))
 }
 
+fn is_spanned(design: Coil, strip: Strip, sizes: [Int]) -> Bool {
+  length = span(design.grid, strip.from, strip.to)
+  sizes.any(size => (length - F64(size)).abs() <= F64(design.tolerance))
+}
+
+fn has_tall_size(design: Coil, strip: Strip) -> Bool {
+  strip.fitting is :bend and is_spanned(design, strip, design.tall_stock)
+}
+
 pub fn unstocked(design: Coil) -> List<Strip> {
   strips(design).filter(strip => {
-    length = span(design.grid, strip.from, strip.to)
     strip.from != strip.to
-      and design.stock.all(size => (length - F64(size)).abs() > F64(design.tolerance))
+      and not is_spanned(design, strip, design.stock)
+      and not has_tall_size(design, strip)
   })
 }

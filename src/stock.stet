@@ -1,6 +1,6 @@
 // Checks that a stocked size spans each bend, and each leg of a split or a merge.
 
-import ./coil { Coil }
+import ./coil { Coil, Height }
 import ./faults { Fault }
 import ./grid { Grid, Micrometers, Tube, units_per_micrometer }
 
@@ -16,11 +16,17 @@ spec fn squared_double_span(layout: Grid, a: Tube, b: Tube) -> Int {
   along * along + across * across
 }
 
-pub spec fn is_stocked(design: Coil, a: Tube, b: Tube) -> Bool {
-  any size in design.stock {
-    least = 2 * max(size - design.tolerance, 0)
-    most = 2 * (size + design.tolerance)
-    least * least <= squared_double_span(design.grid, a, b) <= most * most
+pub spec fn spans(design: Coil, size: Int, a: Tube, b: Tube) -> Bool {
+  least = 2 * max(size - design.tolerance, 0)
+  most = 2 * (size + design.tolerance)
+  least * least <= squared_double_span(design.grid, a, b) <= most * most
+}
+
+pub spec fn is_stocked(design: Coil, height: Height, a: Tube, b: Tube) -> Bool {
+  if height is :tall {
+    any size in design.tall_stock { spans(design, size, a, b) }
+  } else {
+    any size in design.stock { spans(design, size, a, b) }
   }
 }
 
@@ -44,24 +50,27 @@ fn fits(size: Micrometers, tolerance: Micrometers, squared_distance: Int) -> Boo
   least * least <= squared_distance <= most * most
 }
 
-fn has_size_for(design: Coil, a: Tube, b: Tube) -> Bool {
-  claim result == is_stocked(design, a, b)
+pub fn has_size_for(design: Coil, height: Height, a: Tube, b: Tube) -> Bool {
+  claim result == is_stocked(design, height, a, b)
 
   squared_distance = squared_span(design.grid, a, b)
-  design.stock.any(size => fits(size, design.tolerance, squared_distance))
+  design.sizes(height).any(size => fits(size, design.tolerance, squared_distance))
 }
 
 pub fn find_faults(design: Coil) -> List<Fault> {
   claim result.is_empty() == every connection in design.connections {
-    every branch in connection.branches { is_stocked(design, connection.stem, branch) }
+    every branch in connection.branches {
+      is_stocked(design, :low, connection.stem, branch)
+        or (connection.fitting is :bend and is_stocked(design, :tall, connection.stem, branch))
+    }
   }
 
   var found = List<Fault>()
   for connection in design.connections {
     for branch in connection.branches {
-      if not has_size_for(design, connection.stem, branch) {
-        found.push(:no_stocked_size(connection.piece_to(branch)))
-      }
+      has_size = has_size_for(design, :low, connection.stem, branch)
+        or (connection.fitting is :bend and has_size_for(design, :tall, connection.stem, branch))
+      if not has_size { found.push(:no_stocked_size(connection.piece_to(branch))) }
     }
   }
 

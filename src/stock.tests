@@ -30,3 +30,9 @@ test "each leg of a split or a merge needs a size" {
   expect faults_in(3, 4, "front merge A1 A4 to A2", find_faults)
     == ["no stocked size: front leg A2 A4 of a merge (line 1) spans 50.8 mm"]
 }
+
+test "a tall size spans a bend with the same tolerance, but never a leg" {
+  expect passes("back bend A1 A3; tall-stock {each("50.7", "50.9")}")
+  expect not passes("back bend A1 A3; tall-stock {each("50.699", "50.901")}")
+  expect not passes("front merge A1 A4 to A2; tall-stock 50.8")
+}
