@@ -1,7 +1,7 @@
 // Runs every check on a coil.
 
 import ./balance
-import ./coil { Coil, Face }
+import ./coil { Coil, Face, Piece }
 import ./collisions
 import ./ends
 import ./faults { Fault }
@@ -9,7 +9,7 @@ import ./flow { Flow }
 import ./paths
 import ./stock
 
-pub data Findings { flow: Flow, faults: List<Fault> }
+pub data Findings { flow: Flow, tall: Set<Piece>, faults: List<Fault> }
 
 pub fn Findings.passes(self) -> Bool { @faults.is_empty() }
 
@@ -29,10 +29,10 @@ pub fn examine(design: Coil) -> Findings {
   }
 
   claim if result.passes() {
-    every face: Face { collisions.has_no_collision(design, face) }
+    every face: Face { collisions.has_no_collision(design, result.tall, face) }
   }
 
-  claim if result.passes() { collisions.keeps_connections_apart(design) }
+  claim if result.passes() { collisions.keeps_connections_apart(design, result.tall) }
 
   claim if result.passes() {
     every tube in 0..design.grid.tube_count() {
@@ -47,9 +47,10 @@ pub fn examine(design: Coil) -> Findings {
   claim if result.passes() { balance.has_even_paths(design) }
 
   traced = flow.follow(design)
+  tall = Set<Piece>()
   var found = ends.find_faults(design)
   found.append(stock.find_faults(design))
-  found.append(collisions.find_faults(design))
+  found.append(collisions.find_faults(design, tall))
   found.append(paths.find_faults(design, traced))
   found.append(balance.find_faults(design, traced))
   if design.unused.size == design.grid.tube_count() { found.push(:no_tubes_used) }
@@ -59,5 +60,5 @@ pub fn examine(design: Coil) -> Findings {
     flow.unopposed_flow_goes_one_way(design, traced)
   }
 
-  Findings { flow: traced, faults: found }
+  Findings { flow: traced, tall, faults: found }
 }

@@ -52,6 +52,18 @@ pub fn Connection.describe(self, grid: Grid) -> Text {
 // the stub of an inlet or an outlet, which stands straight out and so goes from its tube to itself.
 pub data Piece { face: Face, fitting: Fitting, from: Tube, to: Tube, line: Int }
 
+pub spec fn is_piece_of(connection: Connection, piece: Piece) -> Bool {
+  piece.face == connection.face
+    and piece.fitting == connection.fitting
+    and piece.line == connection.line
+    and piece.from == connection.stem
+    and if connection.branches.is_empty() {
+      piece.to == connection.stem
+    } else {
+      connection.branches.has(piece.to)
+    }
+}
+
 pub fn Connection.piece_to(self, tube: Tube) -> Piece {
   Piece { face: @face, fitting: @fitting, from: @stem, to: tube, line: @line }
 }

@@ -1,9 +1,9 @@
 // Finds connections that need the same space. Seen on its face, a piece covers a strip as wide as a
-// tube, with round ends.
+// tube, with round ends. Strips may only overlap where a tall bend crosses over a low piece.
 
 part proofs/collisions
 
-import ./coil { Coil, Connection, Face, Piece }
+import ./coil { Coil, Connection, Face, Height, Piece }
 import ./ends
 import ./faults { Fault }
 import ./geometry { Gap, Segment, come_within, passes_within }
@@ -17,19 +17,16 @@ spec fn is_center(layout: Grid, tube: Int, point: Point) -> Bool {
   point.x == (2 * position + shift) * layout.tube_pitch and point.y == 2 * row * layout.row_pitch
 }
 
-// Whether the path is the center line of the connection, or of one of its legs.
-spec fn is_strip_of(layout: Grid, connection: Connection, path: Segment) -> Bool {
-  is_center(layout, connection.stem, path.from)
-    and if connection.branches.is_empty() {
-      path.to == path.from
-    } else {
-      any branch in connection.branches { is_center(layout, branch, path.to) }
-    }
+// Whether this is the connection, or one of its legs, with its center line.
+spec fn is_strip_of(layout: Grid, connection: Connection, strip: Footprint) -> Bool {
+  coil.is_piece_of(connection, strip.piece)
+    and is_center(layout, strip.piece.from, strip.path.from)
+    and is_center(layout, strip.piece.to, strip.path.to)
 }
 
-spec fn is_strip(design: Coil, face: Face, path: Segment) -> Bool {
+pub spec fn is_strip(design: Coil, face: Face, strip: Footprint) -> Bool {
   any connection in design.connections {
-    connection.face == face and is_strip_of(design.grid, connection, path)
+    connection.face == face and is_strip_of(design.grid, connection, strip)
   }
 }
 
@@ -49,28 +46,66 @@ spec fn runs_over(path: Segment, point: Point, width: Int) -> Bool {
   not ends_at(path, point) and passes_within(path, point, width)
 }
 
-pub spec fn has_no_collision(design: Coil, face: Face) -> Bool {
+// Whether the first, if it were tall, would leave room for the second to pass under it.
+pub spec fn has_room_under(over: Footprint, under: Footprint, width: Int) -> Bool {
   opaque
-  every a: Segment {
-    every b: Segment {
+  over.piece.fitting is :bend
+    and under.piece.fitting is :bend | :split | :merge
+    and not passes_within(under.path, over.path.from, width)
+    and not passes_within(under.path, over.path.to, width)
+}
+
+// Whether the two overlap, and their heights don't allow it.
+pub spec fn clash(tall: Set<Piece>, a: Footprint, b: Footprint, width: Int) -> Bool {
+  overlap(a.path, b.path, width)
+    and not (tall.has(a.piece) and not tall.has(b.piece) and has_room_under(a, b, width))
+    and not (tall.has(b.piece) and not tall.has(a.piece) and has_room_under(b, a, width))
+}
+
+pub spec fn has_no_collision(design: Coil, tall: Set<Piece>, face: Face) -> Bool {
+  opaque
+  every a: Footprint {
+    every b: Footprint {
       if is_strip(design, face, a) and is_strip(design, face, b) {
-        not overlap(a, b, 2 * design.grid.diameter)
+        not clash(tall, a, b, 2 * design.grid.diameter)
       }
     }
   }
 }
 
-// What the factory needs, with no exception for a shared tube: on each face, every point of one
-// connection is at least a diameter from every point of another.
-pub spec fn keeps_connections_apart(design: Coil) -> Bool {
+// Whether the strip fills the path at this height above the face. An inlet or an outlet stands up
+// through both heights, and a tall bend comes down through the low one at each of its tubes.
+spec fn fills(tall: Set<Piece>, strip: Footprint, height: Height, path: Segment) -> Bool {
+  if strip.piece.fitting is :inlet | :outlet { return path == strip.path }
+  if not tall.has(strip.piece) { return height is :low and path == strip.path }
+  if height is :tall { return path == strip.path }
+  path.from == path.to and ends_at(strip.path, path.from)
+}
+
+spec fn need_same_space(tall: Set<Piece>, a: Footprint, b: Footprint, width: Int) -> Bool {
+  opaque
+  any height: Height {
+    any here: Segment {
+      any there: Segment {
+        fills(tall, a, height, here)
+          and fills(tall, b, height, there)
+          and come_within(here, there, width)
+      }
+    }
+  }
+}
+
+// What the factory needs, with no exception for a shared tube: on each face and at each height,
+// every point of one connection is at least a diameter from every point of another.
+pub spec fn keeps_connections_apart(design: Coil, tall: Set<Piece>) -> Bool {
   opaque
   every i in 0..design.connections.size {
     every j in 0..i {
       (first, second) = (design.connections[i], design.connections[j])
-      first.face != second.face or every a: Segment {
-        every b: Segment {
+      first.face != second.face or every a: Footprint {
+        every b: Footprint {
           if is_strip_of(design.grid, first, a) and is_strip_of(design.grid, second, b) {
-            not come_within(a, b, 2 * design.grid.diameter)
+            not need_same_space(tall, a, b, 2 * design.grid.diameter)
           }
         }
       }
@@ -78,7 +113,7 @@ pub spec fn keeps_connections_apart(design: Coil) -> Bool {
   }
 }
 
-type Footprint { piece: Piece, path: Segment }
+pub data Footprint { piece: Piece, path: Segment }
 
 fn center_of(layout: Grid, tube: Tube) -> Point {
   claim is_center(layout, tube, result)
@@ -87,9 +122,7 @@ fn center_of(layout: Grid, tube: Tube) -> Point {
 }
 
 fn footprints_of(layout: Grid, connection: Connection) -> List<Footprint> {
-  claim every path: Segment {
-    (any footprint in result { footprint.path == path }) == is_strip_of(layout, connection, path)
-  }
+  claim every strip: Footprint { result.has(strip) == is_strip_of(layout, connection, strip) }
 
   connection.pieces().map(piece => Footprint {
     piece,
@@ -98,9 +131,7 @@ fn footprints_of(layout: Grid, connection: Connection) -> List<Footprint> {
 }
 
 fn footprints(design: Coil, face: Face) -> List<Footprint> {
-  claim every path: Segment {
-    (any footprint in result { footprint.path == path }) == is_strip(design, face, path)
-  }
+  claim every strip: Footprint { result.has(strip) == is_strip(design, face, strip) }
 
   design.connections
     .filter(connection => connection.face == face)
@@ -127,25 +158,43 @@ fn collide(a: Segment, b: Segment, width: Gap) -> Bool {
     or covers(b, a.to, width)
 }
 
+pub fn Footprint.can_cross_over(self, under: Footprint, width: Gap) -> Bool {
+  claim result == has_room_under(self, under, width)
+
+  @piece.fitting is :bend
+    and under.piece.fitting is not :inlet | :outlet
+    and not under.path.is_within(width, @path.from)
+    and not under.path.is_within(width, @path.to)
+}
+
+fn is_allowed(tall: Set<Piece>, a: Footprint, b: Footprint, width: Gap) -> Bool {
+  match (tall.has(a.piece), tall.has(b.piece)) {
+    (true, false) => a.can_cross_over(b, width)
+    (false, true) => b.can_cross_over(a, width)
+    else => false
+  }
+}
+
 // Every piece that collides is named. A pair is left out if both of its pieces have been named
 // already, since a tangle can have far more pairs than anyone could read.
-fn sweep(placed: [Footprint], width: Gap) -> List<Fault> {
+fn sweep(placed: [Footprint], tall: Set<Piece>, width: Gap) -> List<Fault> {
   proved require every j in 0..placed.size {
     every i in 0..j { placed[i].path.left() <= placed[j].path.left() }
   }
 
-  claim result.is_empty() == are_apart(placed, width)
+  claim result.is_empty() == are_apart(placed, tall, width)
 
   var found = List<Fault>(), is_named = List.filled(placed.size, false)
   for i, first in placed {
-    invariant found.is_empty() == every k in 0..i { is_clear_of(placed, k, placed.size, width) }
+    invariant found.is_empty()
+      == every k in 0..i { is_clear_of(placed, tall, k, placed.size, width) }
     invariant if found.is_empty() {
       every named in is_named { not named }
     }
 
     spec was_empty = found.is_empty()
     for j in i + 1..placed.size {
-      invariant found.is_empty() == (was_empty and is_clear_of(placed, i, j, width))
+      invariant found.is_empty() == (was_empty and is_clear_of(placed, tall, i, j, width))
       invariant if found.is_empty() {
         every named in is_named { not named }
       }
@@ -160,7 +209,7 @@ fn sweep(placed: [Footprint], width: Gap) -> List<Fault> {
       }
 
       if is_named[i] and is_named[j] { continue }
-      if collide(first.path, second.path, width) {
+      if collide(first.path, second.path, width) and not is_allowed(tall, first, second, width) {
         found.push(:collision(first.piece, second.piece))
         is_named[i] = true
         is_named[j] = true
@@ -170,36 +219,38 @@ fn sweep(placed: [Footprint], width: Gap) -> List<Fault> {
 
   prove if found.is_empty() {
     every i in 0..placed.size {
-      every j in 0..placed.size { not overlap(placed[i].path, placed[j].path, width) }
+      every j in 0..placed.size { not clash(tall, placed[i], placed[j], width) }
     }
   } by {
     prove every i in 0..placed.size {
-      every j in 0..placed.size { not overlap(placed[i].path, placed[j].path, width) }
+      every j in 0..placed.size { not clash(tall, placed[i], placed[j], width) }
     } by {
       order_is_ignored(placed[i].path, placed[j].path, width)
-      prove is_clear_of(placed, i, placed.size, width)
-        and is_clear_of(placed, j, placed.size, width)
+      prove is_clear_of(placed, tall, i, placed.size, width)
+        and is_clear_of(placed, tall, j, placed.size, width)
     }
   }
 
   found
 }
 
-fn collisions_on(design: Coil, face: Face) -> List<Fault> {
-  claim result.is_empty() == has_no_collision(design, face)
+fn collisions_on(design: Coil, tall: Set<Piece>, face: Face) -> List<Fault> {
+  claim result.is_empty() == has_no_collision(design, tall, face)
 
   from_left = footprints(design, face).sorted_by(footprint => footprint.path.left())
-  sweep(from_left, design.grid.diameter * units_per_micrometer)
+  sweep(from_left, tall, design.grid.diameter * units_per_micrometer)
 }
 
-pub fn find_faults(design: Coil) -> List<Fault> {
-  claim result.is_empty() == (has_no_collision(design, :front) and has_no_collision(design, :back))
+// `tall` has the bends that are tall. Every other piece is low.
+pub fn find_faults(design: Coil, tall: Set<Piece>) -> List<Fault> {
+  claim result.is_empty()
+    == (has_no_collision(design, tall, :front) and has_no_collision(design, tall, :back))
   claim if result.is_empty()
       and ends.has_right_ends_everywhere(design)
       and ends.stays_in_grid(design) {
-    keeps_connections_apart(design)
+    keeps_connections_apart(design, tall)
   }
 
-  proof no_end_is_shared(design)
-  collisions_on(design, :front) + collisions_on(design, :back)
+  proof no_end_is_shared(design, tall)
+  collisions_on(design, tall, :front) + collisions_on(design, tall, :back)
 }

@@ -5,10 +5,12 @@ import ./measures { Strip }
 import ./random_designs { random_grid, scattered }
 import ./samples { coil_of, faults_in }
 
-fn is_clear(lines: Str) -> Bool { faults_in(3, 5, lines, find_faults).is_empty() }
+fn find_when_low(design: Coil) -> List<Fault> { find_faults(design, Set()) }
+
+fn is_clear(lines: Str) -> Bool { faults_in(3, 5, lines, find_when_low).is_empty() }
 
 test "bends that cross collide, but not on different faces" {
-  expect faults_in(3, 5, "back bend A1 B2; back bend A2 B1", find_faults)
+  expect faults_in(3, 5, "back bend A1 B2; back bend A2 B1", find_when_low)
     == ["collision: back bend A1 B2 (line 1) runs into bend A2 B1 (line 2)"]
   expect is_clear("back bend A1 B2; front bend A2 B1")
   expect is_clear("back bend A1 B1; back bend A2 B2; back bend C1 C2")
@@ -31,21 +33,50 @@ test "a crowded end isn't a collision too" {
 
 test "a bend may just touch what it passes" {
   sample = coil_of(3, 5, "front bend A2 C2; front inlet B1")
-  expect find_faults(Coil { ..sample, grid: Grid { ..sample.grid, diameter: 12_700 } }).is_empty()
-  expect find_faults(Coil { ..sample, grid: Grid { ..sample.grid, diameter: 12_701 } }).size == 1
+  expect find_when_low(Coil { ..sample, grid: Grid { ..sample.grid, diameter: 12_700 } }).is_empty()
+  expect find_when_low(Coil { ..sample, grid: Grid { ..sample.grid, diameter: 12_701 } }).size == 1
 }
 
 // The gap is 13.9999997 micrometers.
 test "a bend that's too close by a hair collides" {
   sample = coil_of(3, 3, "front split A3 to A1 C1")
   flat = Grid { ..sample.grid, tube_pitch: 33_008, row_pitch: 7, diameter: 14 }
-  expect find_faults(Coil { ..sample, grid: flat }).size == 1
+  expect find_when_low(Coil { ..sample, grid: flat }).size == 1
 }
 
 test "the largest grid doesn't overflow" {
   sample = coil_of(1000, 1000, "back bend A1 ALL1000; back bend A1000 ALL1; back inlet ALK2")
   widest = Grid { ..sample.grid, tube_pitch: 1_000_000, row_pitch: 1_000_000, diameter: 1_000_000 }
-  expect find_faults(Coil { ..sample, grid: widest }).size == 2
+  expect find_when_low(Coil { ..sample, grid: widest }).size == 2
+}
+
+// The connections on the given lines are tall.
+fn fits(sample: Coil, tall_lines: [Int]) -> Bool {
+  pieces = sample.connections.flat_map(connection => connection.pieces())
+  find_faults(sample, Set.of(pieces.filter(piece => tall_lines.has(piece.line)))).is_empty()
+}
+
+test "two bends may cross if just one is tall" {
+  sample = coil_of(3, 5, "back bend A1 B2; back bend A2 B1")
+  expect fits(sample, [1]) and fits(sample, [2])
+  expect not fits(sample, []) and not fits(sample, [1, 2])
+}
+
+test "a tall bend may cross a leg, but not an inlet or an outlet" {
+  expect fits(coil_of(3, 5, "back bend A1 A3; back split A2 to B1 B2"), [1])
+  expect not fits(coil_of(3, 5, "back bend A1 A3; back {each("inlet", "outlet")} A2"), [1])
+}
+
+test "a low bend can't run into a tall one's tubes, even one that they share" {
+  sample = coil_of(3, 5, "back bend A1 A4; back bend {each("A2 A3", "A2 B2", "B2 A2")}")
+  expect fits(sample, [1]) and not fits(sample, [2])
+  expect not fits(coil_of(3, 5, "back bend A1 A3; back bend A1 A2"), [each(1, 2)])
+}
+
+test "a low bend may just touch a tall one's tubes" {
+  sample = coil_of(3, 5, "front bend B1 B2; front bend A2 C2")
+  expect fits(Coil { ..sample, grid: Grid { ..sample.grid, diameter: 12_700 } }, [1])
+  expect not fits(Coil { ..sample, grid: Grid { ..sample.grid, diameter: 12_701 } }, [1])
 }
 
 // The model slides a point along each of two bends in a grid of 4 by 5, and measures the least gap.
@@ -88,7 +119,7 @@ test "the bends that are named are those that the model finds too close" (
     line: i,
   })
 
-  found = find_faults(Coil { ..coil_of(4, 5, ""), connections })
+  found = find_when_low(Coil { ..coil_of(4, 5, ""), connections })
   for i, bend in bends {
     is_named = found.any(fault => fault is :collision(a, b) and (a.line == i or b.line == i))
     expect is_named == bends.any(other => other != bend and model_gap(bend, other) < 9.52)
@@ -108,7 +139,7 @@ fn strip_of(piece: Piece) -> Strip {
 // Returns how many pieces collide.
 fn compare_with_model(design: Coil) -> Int {
   var named = Set<Strip>()
-  for fault in find_faults(design) {
+  for fault in find_when_low(design) {
     :collision(a, b) = fault else panic("it only looks for collisions")
     expect measures.overlap(design.grid, strip_of(a), strip_of(b))
     expect not (named.has(strip_of(a)) and named.has(strip_of(b)))

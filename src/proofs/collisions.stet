@@ -15,17 +15,17 @@ proof fn order_is_ignored(a: Segment, b: Segment, width: Gap) {
   geometry.either_order(a, b, width)
 }
 
-spec fn are_apart(placed: [Footprint], width: Gap) -> Bool {
+spec fn are_apart(placed: [Footprint], tall: Set<Piece>, width: Gap) -> Bool {
   opaque
   every a in placed {
-    every b in placed { not overlap(a.path, b.path, width) }
+    every b in placed { not clash(tall, a, b, width) }
   }
 }
 
 // Whether the piece at `at` misses those that follow it, up to `end`.
-spec fn is_clear_of(placed: [Footprint], at: Int, end: Int, width: Gap) -> Bool {
+spec fn is_clear_of(placed: [Footprint], tall: Set<Piece>, at: Int, end: Int, width: Gap) -> Bool {
   every other in at + 1..end {
-    at < 0 or other >= placed.size or not overlap(placed[at].path, placed[other].path, width)
+    at < 0 or other >= placed.size or not clash(tall, placed[at], placed[other], width)
   }
 }
 
@@ -57,43 +57,51 @@ proof fn point_is_not_shared(design: Coil, i: Int, j: Int, point: Point) {
   }
 }
 
-proof fn connections_are_apart(design: Coil, i: Int, j: Int, a: Segment, b: Segment) {
+proof fn connections_are_apart(
+  design: Coil,
+  tall: Set<Piece>,
+  i: Int,
+  j: Int,
+  a: Footprint,
+  b: Footprint,
+) {
   require ends.has_right_ends_everywhere(design), ends.stays_in_grid(design)
   require 0 <= j < i < design.connections.size,
     design.connections[i].face == design.connections[j].face
-  require has_no_collision(design, design.connections[i].face)
+  require has_no_collision(design, tall, design.connections[i].face)
   require is_strip_of(design.grid, design.connections[i], a),
     is_strip_of(design.grid, design.connections[j], b)
-  claim not come_within(a, b, 2 * design.grid.diameter)
+  claim not need_same_space(tall, a, b, 2 * design.grid.diameter)
 
   (first, second) = (design.connections[i], design.connections[j])
-  prove has_tube_at(design.grid, first, a.from) and has_tube_at(design.grid, first, a.to)
-  prove has_tube_at(design.grid, second, b.from) and has_tube_at(design.grid, second, b.to)
-  point_is_not_shared(design, i, j, b.from)
-  point_is_not_shared(design, i, j, b.to)
-  prove not overlap(a, b, 2 * design.grid.diameter)
+  prove has_tube_at(design.grid, first, a.path.from) and has_tube_at(design.grid, first, a.path.to)
+  prove has_tube_at(design.grid, second, b.path.from)
+    and has_tube_at(design.grid, second, b.path.to)
+  point_is_not_shared(design, i, j, b.path.from)
+  point_is_not_shared(design, i, j, b.path.to)
+  prove not clash(tall, a, b, 2 * design.grid.diameter)
 }
 
-proof fn no_end_is_shared(design: Coil) {
-  spec is_clear = has_no_collision(design, :front) and has_no_collision(design, :back)
+proof fn no_end_is_shared(design: Coil, tall: Set<Piece>) {
+  spec is_clear = has_no_collision(design, tall, :front) and has_no_collision(design, tall, :back)
   spec is_wired = ends.has_right_ends_everywhere(design) and ends.stays_in_grid(design)
-  claim if is_clear and is_wired { keeps_connections_apart(design) }
+  claim if is_clear and is_wired { keeps_connections_apart(design, tall) }
 
   if is_clear and is_wired {
     prove every i in 0..design.connections.size {
       every j in 0..i {
-        every a: Segment {
-          every b: Segment {
+        every a: Footprint {
+          every b: Footprint {
             if design.connections[i].face == design.connections[j].face
                 and is_strip_of(design.grid, design.connections[i], a)
                 and is_strip_of(design.grid, design.connections[j], b) {
-              not come_within(a, b, 2 * design.grid.diameter)
+              not need_same_space(tall, a, b, 2 * design.grid.diameter)
             }
           }
         }
       }
     } by {
-      connections_are_apart(design, i, j, a, b)
+      connections_are_apart(design, tall, i, j, a, b)
     }
   }
 }
