@@ -6,6 +6,7 @@ import ./collisions
 import ./ends
 import ./faults { Fault }
 import ./flow { Flow }
+import ./heights
 import ./paths
 import ./stock
 
@@ -47,7 +48,7 @@ pub fn examine(design: Coil) -> Findings {
   claim if result.passes() { balance.has_even_paths(design) }
 
   traced = flow.follow(design)
-  tall = Set<Piece>()
+  tall = heights.choose(design)
   var found = ends.find_faults(design)
   found.append(stock.find_faults(design))
   found.append(collisions.find_faults(design, tall))

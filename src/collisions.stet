@@ -33,7 +33,7 @@ pub spec fn is_strip(design: Coil, face: Face, strip: Footprint) -> Bool {
 spec fn ends_at(path: Segment, point: Point) -> Bool { path.from == point or path.to == point }
 
 // Strips that share a tube have to meet there, so they're judged at their other ends.
-spec fn overlap(a: Segment, b: Segment, width: Int) -> Bool {
+pub spec fn overlap(a: Segment, b: Segment, width: Int) -> Bool {
   opaque
   if not ends_at(a, b.from) and not ends_at(a, b.to) { return come_within(a, b, width) }
   runs_over(a, b.from, width)
@@ -138,6 +138,10 @@ fn footprints(design: Coil, face: Face) -> List<Footprint> {
     .flat_map(connection => footprints_of(design.grid, connection))
 }
 
+pub fn footprints_from_left(design: Coil, face: Face) -> List<Footprint> {
+  footprints(design, face).sorted_by(footprint => footprint.path.left())
+}
+
 // Pieces don't collide at a tube that they share. They're either legs of one fitting, or a crowded
 // end, which is a fault of its own.
 fn covers(path: Segment, center: Point, width: Gap) -> Bool {
@@ -145,7 +149,7 @@ fn covers(path: Segment, center: Point, width: Gap) -> Bool {
 }
 
 // Two segments that don't cross are closest at an end of one of them.
-fn collide(a: Segment, b: Segment, width: Gap) -> Bool {
+pub fn collide(a: Segment, b: Segment, width: Gap) -> Bool {
   claim result == overlap(a, b, width)
 
   proof geometry.crossing_or_end(a, b, width)
@@ -237,8 +241,7 @@ fn sweep(placed: [Footprint], tall: Set<Piece>, width: Gap) -> List<Fault> {
 fn collisions_on(design: Coil, tall: Set<Piece>, face: Face) -> List<Fault> {
   claim result.is_empty() == has_no_collision(design, tall, face)
 
-  from_left = footprints(design, face).sorted_by(footprint => footprint.path.left())
-  sweep(from_left, tall, design.grid.diameter * units_per_micrometer)
+  sweep(footprints_from_left(design, face), tall, design.grid.diameter * units_per_micrometer)
 }
 
 // `tall` has the bends that are tall. Every other piece is low.

@@ -1,7 +1,7 @@
 import random
 import ./coil { Connection }
 import ./grid { Grid }
-import ./measures { Strip }
+import ./measures { Strip, strip_of }
 import ./random_designs { random_grid, scattered }
 import ./samples { coil_of, faults_in }
 
@@ -123,16 +123,6 @@ test "the bends that are named are those that the model finds too close" (
   for i, bend in bends {
     is_named = found.any(fault => fault is :collision(a, b) and (a.line == i or b.line == i))
     expect is_named == bends.any(other => other != bend and model_gap(bend, other) < 9.52)
-  }
-}
-
-fn strip_of(piece: Piece) -> Strip {
-  Strip {
-    face: piece.face,
-    fitting: piece.fitting,
-    from: piece.from,
-    to: piece.to,
-    line: piece.line,
   }
 }
 

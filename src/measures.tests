@@ -1,7 +1,7 @@
 // A plain model of a face. It calls none of the code that it checks.
 
 import big { Integer }
-import ./coil { Coil, Face, Fitting }
+import ./coil { Coil, Face, Fitting, Piece }
 import ./grid { Grid }
 
 // In half micrometers.
@@ -37,6 +37,16 @@ pub fn widest_tube(layout: Grid) -> Int {
 
 // What a bend or a leg covers. An inlet or an outlet goes from its tube to itself.
 pub data Strip { face: Face, fitting: Fitting, from: Int, to: Int, line: Int }
+
+pub fn strip_of(piece: Piece) -> Strip {
+  Strip {
+    face: piece.face,
+    fitting: piece.fitting,
+    from: piece.from,
+    to: piece.to,
+    line: piece.line,
+  }
+}
 
 pub fn strips(design: Coil) -> List<Strip> {
   var found = List<Strip>()
@@ -115,17 +125,30 @@ pub fn overlap(layout: Grid, a: Strip, b: Strip) -> Bool {
     or [a.from, a.to].any(tube => b.passes_over(layout, tube))
 }
 
+// Whether an overlap of the two is allowed, when these bends are the tall ones.
+pub fn is_allowed(layout: Grid, tall: [Strip], a: Strip, b: Strip) -> Bool {
+  if tall.has(a) == tall.has(b) { return false }
+  (over, under) = if tall.has(a) { (a, b) } else { (b, a) }
+  under.fitting is not :inlet | :outlet
+    and [over.from, over.to].all(tube => not is_too_close(layout, under, Strip {
+      ..over,
+      from: tube,
+      to: tube,
+    }))
+}
+
+// The strips that would collide if they were all low.
 pub fn colliding(design: Coil) -> List<Strip> {
   all = strips(design)
   all.filter(a => all.any(b => overlap(design.grid, a, b)))
 }
 
-fn is_spanned(design: Coil, strip: Strip, sizes: [Int]) -> Bool {
+pub fn is_spanned(design: Coil, strip: Strip, sizes: [Int]) -> Bool {
   length = span(design.grid, strip.from, strip.to)
   sizes.any(size => (length - F64(size)).abs() <= F64(design.tolerance))
 }
 
-fn has_tall_size(design: Coil, strip: Strip) -> Bool {
+pub fn has_tall_size(design: Coil, strip: Strip) -> Bool {
   strip.fitting is :bend and is_spanned(design, strip, design.tall_stock)
 }
 

@@ -68,6 +68,33 @@ pub fn scattered(edit rng: Rng, layout: Grid, connection_count: Int) -> Coil {
   }
 }
 
+// A design of thin bends that often cross, with most of their sizes in stock at both heights. A few
+// of its connections are of any kind, and may share an end with another.
+pub fn crisscrossed(edit rng: Rng) -> Coil {
+  wide = random_grid(edit rng, rng.between(2, 5), rng.between(3, 7))
+  layout = Grid { ..wide, diameter: max(wide.diameter / [1, 4, 50][rng.below(3)], 1) }
+  var design = scattered(edit rng, layout, rng.below(3))
+  var tubes = List.filled_by(layout.rows * layout.tubes_per_row, tube => Tube(tube))
+  rng.shuffle(edit tubes)
+  for at in 0..min(rng.between(2, 8), tubes.size / 2) {
+    design.connections.push(Connection {
+      face: if rng.chance(0.7) { :front } else { :back },
+      fitting: :bend,
+      stem: tubes[2 * at],
+      branches: [tubes[2 * at + 1]],
+      line: design.connections.size + 1,
+    })
+  }
+
+  for strip in measures.strips(design).filter(strip => strip.from != strip.to) {
+    size = measures.span(layout, strip.from, strip.to).to_int_clamped(1, 1_000_000)
+    if rng.chance(0.8) { design.stock.push(size) }
+    if rng.chance(0.8) { design.tall_stock.push(size) }
+  }
+
+  design
+}
+
 pub fn tube_name(layout: Grid, tube: Int) -> Text {
   alphabet = "ABCDEFGHIJKLMNOPQRSTUVWXYZ"
   row = tube / layout.tubes_per_row
