@@ -153,8 +153,6 @@ pub fn collide(a: Segment, b: Segment, width: Gap) -> Bool {
   claim result == overlap(a, b, width)
 
   proof geometry.crossing_or_end(a, b, width)
-  proof far_means_apart(a, b, width)
-  if a.is_far_from(b, width) { return false }
   a.crosses(b)
     or covers(a, b.from, width)
     or covers(a, b.to, width)
@@ -212,7 +210,8 @@ fn sweep(placed: [Footprint], tall: Set<Piece>, width: Gap) -> List<Fault> {
         break
       }
 
-      if is_named[i] and is_named[j] { continue }
+      proof far_means_apart(first.path, second.path, width)
+      if (is_named[i] and is_named[j]) or first.path.is_far_from(second.path, width) { continue }
       if collide(first.path, second.path, width) and not is_allowed(tall, first, second, width) {
         found.push(:collision(first.piece, second.piece))
         is_named[i] = true

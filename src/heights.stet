@@ -55,7 +55,7 @@ fn find_plans(design: Coil, placed: [Footprint], width: Gap) -> Plans {
     for j in i + 1..placed.size {
       second = placed[j]
       if second.path.left() - first.path.right() >= width { break }
-      if is_stuck[i] and is_stuck[j] { continue }
+      if (is_stuck[i] and is_stuck[j]) or first.path.is_far_from(second.path, width) { continue }
       if collisions.collide(first.path, second.path, width) {
         if plans.add_overlap(placed, i, j, width) {
           is_stuck[i] = true
