@@ -44,7 +44,8 @@ test "every fault is listed, and marked on its face" (seed: u64, mistakes: Mista
 
   for face in Face.all {
     places = findings.faults.flat_map(fault => fault.places()).filter(end => end.face == face)
-    expect drawing.draw(design, findings.faults, face).count("[") == Set.of(places).size
+    expect drawing.draw(design, findings.tall, findings.faults, face).count("[")
+      == Set.of(places).size
   }
 }
 

@@ -1,7 +1,7 @@
 // Draws a face as text, with each fault marked beside its tubes. It isn't to scale.
 
 import ./canvas { Canvas, Cell }
-import ./coil { Coil, End, Face, Fitting }
+import ./coil { Coil, End, Face, Fitting, Piece }
 import ./faults { Fault, Kind }
 import ./grid { Grid, Tube }
 
@@ -20,6 +20,7 @@ const margin = 2
 const mark_width = 4
 
 pub const legend = "o tube   . unused   > inlet   < outlet   Y split or merge   [ ] faults"
+pub const tall_legend = "T tall bend"
 
 table stem_symbol(fitting: Fitting) -> u8 {
   :inlet           => '>'
@@ -29,8 +30,15 @@ table stem_symbol(fitting: Fitting) -> u8 {
 }
 
 // What to draw for each tube on a face.
-fn symbols(design: Coil, face: Face) -> List<u8> {
+fn symbols(design: Coil, tall: Set<Piece>, face: Face) -> List<u8> {
   var by_tube = List.filled(design.grid.tube_count(), u8('o'))
+  for bend in tall {
+    if bend.face == face {
+      by_tube[bend.from] = 'T'
+      by_tube[bend.to] = 'T'
+    }
+  }
+
   for tube in design.unused { by_tube[tube] = '.' }
   for connection in design.connections {
     if connection.face == face and connection.fitting is not :bend {
@@ -135,12 +143,12 @@ fn add_line(edit text: Text, label: Str, label_width: Size, contents: Str) {
 }
 
 // Both faces are drawn as seen from the front, so a tube is in the same place on each.
-pub fn draw(design: Coil, found: [Fault], face: Face) -> Text {
+pub fn draw(design: Coil, tall: Set<Piece>, found: [Fault], face: Face) -> Text {
   layout = design.grid
   picture = Picture {
     layout,
     bends: draw_bends(design, face),
-    symbols: symbols(design, face),
+    symbols: symbols(design, tall, face),
     kinds: kinds_by_tube(found, face),
   }
 

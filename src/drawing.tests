@@ -1,8 +1,10 @@
 import ./check
+import ./heights
 import ./samples { coil_of }
 
 fn drawn(rows: Int, tubes_per_row: Int, lines: Str, face: Face, found: [Fault] = []) -> List<Text> {
-  draw(coil_of(rows, tubes_per_row, lines), found, face).lines().map(line => copy line)
+  sample = coil_of(rows, tubes_per_row, lines)
+  draw(sample, heights.choose(sample), found, face).lines().map(line => copy line)
 }
 
 test "each fitting has its symbol, on its own face" {
@@ -16,6 +18,13 @@ test "each fitting has its symbol, on its own face" {
     `       1     2     3     4`,
   ]
   expect drawn(2, 4, lines, :back)[1] == "A   o     o     o     o"
+}
+
+test "a tall bend's tubes are T on its own face, where they would have been o" {
+  lines = "tall-stock 50.8; front bend A1 A3"
+  expect drawn(1, 3, lines, :front)[1] == "A   T-----o-----T"
+  expect drawn(1, 3, lines, :back)[1] == "A   o     o     o"
+  expect drawn(1, 3, "{lines}; unused A1; front outlet A3", :front)[1] == "A   .-----o-----<"
 }
 
 test "long bends are drawn the same from either end" {
@@ -58,6 +67,6 @@ test "a long face is cut into bands, and a bend shows in both" {
 
 test "every tube of a large face keeps its mark, within 80 columns" {
   sample = coil_of(30, 25, each("shifted odd", "shifted even"))
-  picture = draw(sample, check.examine(sample).faults, each(Face.all))
+  picture = draw(sample, Set(), check.examine(sample).faults, each(Face.all))
   expect picture.count("o[F]") == 750 and picture.lines().all(line => line.size <= 80)
 }

@@ -23,12 +23,14 @@ fn fault_list(design: Coil, found: [Fault]) -> Text {
 
 pub fn write(design: Coil, findings: Findings) -> Text {
   var sections: List<Text> = [heading(design), circuits.list(design, findings.flow)]
-  sections.push("Front face\n" + drawing.draw(design, findings.faults, :front))
+  sections.push("Front face\n" + drawing.draw(design, findings.tall, findings.faults, :front))
   sections.push(
     "Back face, as seen through the coil from the front\n"
-      + drawing.draw(design, findings.faults, :back)
+      + drawing.draw(design, findings.tall, findings.faults, :back)
   )
-  sections.push("{drawing.legend}\n")
+  sections.push(
+    "{drawing.legend}\n" + if findings.tall.is_empty() { "" } else { "{drawing.tall_legend}\n" }
+  )
   if findings.passes() {
     sections.push("PASS\n")
   } else {

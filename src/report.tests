@@ -1,11 +1,12 @@
 // Reads the printed report as a designer would, and compares it with what the models expect.
 
 import random
+import ./choices
 import ./coil { End, Face }
-import ./measures
+import ./measures { Strip }
 import ./model
 import ./random_coils { Mistake, Mistakes, random_coil, spread_out }
-import ./random_designs { tube_name }
+import ./random_designs { crisscrossed, tube_name }
 
 // In the order of README.md's table.
 const letters = "FOCUSXLRWDNB"
@@ -72,7 +73,7 @@ fn expected_marks(design: Coil, found: [Fault]) -> Set<(End, u8)> {
 
   for (letter, strips) in [
     (u8('S'), measures.unstocked(design)),
-    (u8('X'), measures.colliding(design)),
+    (u8('X'), choices.colliding(design)),
   ] {
     for strip in strips {
       for tube in [strip.from, strip.to] { marks.add((End { tube, face: strip.face }, letter)) }
@@ -89,15 +90,17 @@ fn expected_marks(design: Coil, found: [Fault]) -> Set<(End, u8)> {
 }
 
 // A tube's symbol, and its mark if it has one.
-fn expected_label(design: Coil, marks: Set<(End, u8)>, end: End) -> Text {
+fn expected_label(design: Coil, tall: [Strip], marks: Set<(End, u8)>, end: End) -> Text {
   fitted = design.connections.last_where(
     c => c.face == end.face and c.stem == end.tube and c.fitting is not :bend
   )
+  is_tall =
+    tall.any(bend => bend.face == end.face and (bend.from == end.tube or bend.to == end.tube))
   symbol = match fitted?.fitting {
     some(:inlet) => ">"
     some(:outlet) => "<"
     some(_) => "Y"
-    none => if design.unused.has(end.tube) { "." } else { "o" }
+    none => if design.unused.has(end.tube) { "." } else if is_tall { "T" } else { "o" }
   }
 
   match letters.bytes.filter(letter => marks.has((end, letter))).map(letter => Char(letter)) {
@@ -150,6 +153,7 @@ fn compare_with_models(design: Coil) -> Set<u8> {
   findings = check.examine(design)
   text = write(design, findings)
   marks = expected_marks(design, findings.faults)
+  tall = choices.tall_bends(design)
   names = List.filled_by(
     design.grid.rows * design.grid.tubes_per_row,
     tube => tube_name(design.grid, tube),
@@ -164,7 +168,7 @@ fn compare_with_models(design: Coil) -> Set<u8> {
     labels = Map.of_pairs(
       List.filled_by(
         names.size,
-        tube => (names[tube], expected_label(design, marks, End { tube, face })),
+        tube => (names[tube], expected_label(design, tall, marks, End { tube, face })),
       )
     )
     expect read_labels(picture) == labels
@@ -185,6 +189,7 @@ fn compare_with_models(design: Coil) -> Set<u8> {
     if letter == 'B' { expect named.has_all(marked) } else { expect named == marked }
   }
 
+  expect text.contains("[ ] faults\nT tall bend\n\n") == not tall.is_empty()
   expect text.ends_with("\nPASS\n") == (marks.is_empty() and design.unused.size < names.size)
   Set.of(marks.map(mark => mark.1))
 }
@@ -195,6 +200,11 @@ test "each fault is marked at its tubes with its letter, and listed" (
 ) {
   var rng = random.new(seed)
   _ = compare_with_models(spread_out(edit rng, random_coil(seed, mistakes)))
+}
+
+test "tall bends are drawn, and only a group with no choice of heights is marked X" (seed: u64) {
+  var rng = random.new(seed)
+  _ = compare_with_models(crisscrossed(edit rng))
 }
 
 test "the random coils have every letter, several bands and rows beyond Z" {
