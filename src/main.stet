@@ -3,6 +3,7 @@ import io
 import system
 import ./check
 import ./design
+import ./parts
 import ./report
 
 const passed: u8 = 0
@@ -11,7 +12,10 @@ const not_checked: u8 = 2
 
 // Checks the circuits of a cooling coil, and draws its faces. FILE is a design, or - for standard
 // input. Exits with 0 if the coil passes, 1 if it has faults, and 2 if it couldn't be checked.
-data Options { file: cli.FileOrDash }
+data Options {
+  file: cli.FileOrDash,
+  parts: Bool,  // if the coil passes, list its bends and legs in place of the report
+}
 
 Options is cli.Cli { file as "FILE" }
 
@@ -42,7 +46,13 @@ fn check_file(options: Options) -> u8 {
   }
 
   findings = check.examine(coil)
-  io.write_stdout(report.write(coil, findings)) catch e {
+  text = if options.parts and findings.passes() {
+    parts.write(coil, findings.tall)
+  } else {
+    report.write(coil, findings)
+  }
+
+  io.write_stdout(text) catch e {
     return io.report(not_checked, "coilcheck: the report is incomplete: {e}")
   }
 

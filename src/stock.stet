@@ -57,6 +57,26 @@ pub fn has_size_for(design: Coil, height: Height, a: Tube, b: Tube) -> Bool {
   design.sizes(height).any(size => fits(size, design.tolerance, squared_distance))
 }
 
+// Whether the distance is on the first size's side of the point halfway between the two. At that
+// point, the smaller is the better.
+fn is_better(size: Micrometers, other: Micrometers, squared_distance: Int) -> Bool {
+  halfway = (size + other) * units_per_micrometer / 2
+  (size < other) == (squared_distance <= halfway * halfway)
+}
+
+// Of the sizes that span the two tubes, the nearest to their exact distance.
+pub fn nearest_size(design: Coil, height: Height, a: Tube, b: Tube) -> Micrometers? {
+  squared_distance = squared_span(design.grid, a, b)
+  var nearest: Micrometers? = none
+  for size in design.sizes(height) {
+    if not fits(size, design.tolerance, squared_distance) { continue }
+    if nearest is some(other) and not is_better(size, other, squared_distance) { continue }
+    nearest = size
+  }
+
+  nearest
+}
+
 pub fn find_faults(design: Coil) -> List<Fault> {
   claim result.is_empty() == every connection in design.connections {
     every branch in connection.branches {

@@ -1,4 +1,4 @@
-import ./samples { faults_in }
+import ./samples { coil_of, faults_in }
 
 fn passes(lines: Str) -> Bool { faults_in(3, 4, lines, find_faults).is_empty() }
 
@@ -35,4 +35,16 @@ test "a tall size spans a bend with the same tolerance, but never a leg" {
   expect passes("back bend A1 A3; tall-stock {each("50.7", "50.9")}")
   expect not passes("back bend A1 A3; tall-stock {each("50.699", "50.901")}")
   expect not passes("front merge A1 A4 to A2; tall-stock 50.8")
+}
+
+test "the nearest size of the right height is taken, and in a tie the smaller" {
+  sample =
+    coil_of(3, 4, "stock {each("50.75 50.85", "50.85 50.75")} 50.9; tall-stock 50.7 50.81 50.88")
+  expect nearest_size(sample, :low, 0, 2) == 50_750 and nearest_size(sample, :tall, 0, 2) == 50_810
+  expect nearest_size(sample, :tall, 0, 1) is none
+}
+
+// A1 and B1 are 25.40256 mm apart, which is just past halfway between these sizes.
+test "the nearest size is judged by the exact distance" {
+  expect nearest_size(coil_of(3, 4, "tall-stock 25.402 25.403"), :tall, 0, 4) == 25_403
 }
