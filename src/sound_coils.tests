@@ -2,8 +2,8 @@
 
 import random { Rng }
 import ./coil { Coil, Connection, Face, Fitting }
-import ./grid { Tube }
-import ./measures
+import ./grid { Grid, Tube }
+import ./measures { Strip }
 import ./model
 import ./random_designs { random_grid }
 
@@ -51,27 +51,30 @@ fn propose(edit rng: Rng, design: Coil) -> Coil? {
   grown
 }
 
-fn can_be_built(grown: Coil, before: Coil) -> Bool {
+fn can_be_built(grown: Coil, tall: [Strip], before: Coil) -> Bool {
   (strips, known) = (measures.strips(grown), measures.strips(before))
   strips.filter(strip => not known.has(strip)).all(strip => {
     measures.span(grown.grid, strip.from, strip.to) <= 1_000_000.0
-      and not strips.any(other => measures.overlap(grown.grid, strip, other))
+      and strips.all(
+        other => not measures.overlap(grown.grid, strip, other)
+          or measures.is_allowed(grown.grid, tall, strip, other)
+      )
   })
 }
 
 // Each size is often as far off as the tolerance allows.
-fn fill_stock(edit rng: Rng, edit design: Coil) {
-  for strip in measures.unstocked(design) {
+fn fill_stock(edit rng: Rng, edit design: Coil, tall: [Strip]) {
+  for strip in measures.strips(design).filter(strip => strip.from != strip.to) {
     span = measures.span(design.grid, strip.from, strip.to)
     least = (span - F64(design.tolerance)).ceil().to_int_clamped(1, 1_000_000)
     most = (span + F64(design.tolerance)).floor().to_int_clamped(1, 1_000_000)
-    design.stock.push_unique([least, most, rng.between(least, most)][rng.below(3)])
+    edit sizes = if tall.has(strip) { design.tall_stock } else { design.stock }
+    sizes.push_unique([least, most, rng.between(least, most)][rng.below(3)])
   }
 }
 
 // The coil's `max_imbalance` is the least that it can pass with.
-pub fn sound_coil(edit rng: Rng) -> Coil {
-  layout = random_grid(edit rng, rng.between(1, 6), rng.between(1, 14))
+fn grow(edit rng: Rng, layout: Grid, has_crossings: Bool) -> Coil {
   var design = Coil {
     grid: layout,
     stock: [],
@@ -82,11 +85,31 @@ pub fn sound_coil(edit rng: Rng) -> Coil {
     connections: [],
   }
 
+  var tall = List<Strip>()
   for _ in 0..rng.between(1, 100) {
-    if propose(edit rng, design) is some(grown) and can_be_built(grown, design) { design = grown }
+    grown = propose(edit rng, design) else continue
+    known = measures.strips(design)
+    raised = measures.strips(grown).filter(strip => strip.fitting is :bend and not known.has(strip))
+    if can_be_built(grown, tall, design) and not (has_crossings and rng.chance(0.3)) {
+      design = grown
+    } else if has_crossings and can_be_built(grown, tall + raised, design) {
+      design = grown
+      tall.append(raised)
+    }
   }
 
-  fill_stock(edit rng, edit design)
+  fill_stock(edit rng, edit design, tall)
   design.max_imbalance = model.least_limit(model.model_of(design).paths)
   design
+}
+
+// All of its bends are low.
+pub fn sound_coil(edit rng: Rng) -> Coil {
+  grow(edit rng, random_grid(edit rng, rng.between(1, 6), rng.between(1, 14)), false)
+}
+
+// Some of its bends are tall. Its tubes are thin, to leave room for them to cross others.
+pub fn crossed_coil(edit rng: Rng) -> Coil {
+  wide = random_grid(edit rng, rng.between(2, 6), rng.between(3, 10))
+  grow(edit rng, Grid { ..wide, diameter: max(wide.diameter / rng.between(2, 10), 1) }, true)
 }

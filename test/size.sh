@@ -32,3 +32,29 @@ code=0
 "$PROGRAM" grid > out || code=$?
 [ "$code" = 1 ]
 [ "$(tail -n 1 out)" = 'FAIL: 1,000,000 faults' ]
+
+# Each two rows hold two circuits, which swap rows at every bend on the front face.
+{ cat grid; echo 'tall-stock 44'; } > crossed.coil
+awk '
+  function letters(row) {
+    return (row < 26 ? "" : letters(int(row / 26) - 1)) sprintf("%c", 65 + row % 26)
+  }
+  BEGIN {
+    for (row = 0; row < 1000; row++) {
+      names[0] = letters(row)
+      names[1] = letters(row % 2 == 0 ? row + 1 : row - 1)
+      last = names[0] 1
+      print "front inlet", last
+      for (i = 1; i < 1000; i++) {
+        tube = names[int(i / 2) % 2] (i + 1)
+        print (i % 2 == 1 ? "back" : "front"), "bend", last, tube
+        last = tube
+      }
+      print "front outlet", last
+    }
+  }' >> crossed.coil
+
+"$PROGRAM" --parts crossed.coil > out
+[ "$(head -n 3 out)" = "$(printf 'Parts\n  low 25.4 mm: 749500\n  tall 44 mm: 249500')" ]
+[ "$(grep -c '^  tall 44 mm: [A-Z]' out)" = 249500 ]
+[ "$(grep -c '^  low 25.4 mm: [A-Z]' out)" = 749500 ]
