@@ -57,6 +57,45 @@ proof fn point_is_not_shared(design: Coil, i: Int, j: Int, point: Point) {
   }
 }
 
+proof fn fills_only_its_strip(
+  tall: Set<Piece>,
+  strip: Footprint,
+  height: Height,
+  path: Segment,
+  other: Segment,
+  width: Gap,
+) {
+  require fills(tall, strip, height, path), come_within(path, other, width)
+  claim come_within(other, strip.path, width)
+
+  geometry.either_order(path, other, width)
+  geometry.crossing_or_end(other, strip.path, width)
+}
+
+proof fn shared_space_is_a_clash(tall: Set<Piece>, a: Footprint, b: Footprint, width: Gap) {
+  require not ends_at(a.path, b.path.from),
+    not ends_at(a.path, b.path.to),
+    not clash(tall, a, b, width)
+  claim not need_same_space(tall, a, b, width)
+
+  prove every height: Height {
+    every here: Segment {
+      every there: Segment {
+        if fills(tall, a, height, here)
+            and fills(tall, b, height, there)
+            and come_within(here, there, width) {
+          false
+        }
+      }
+    }
+  } by {
+    fills_only_its_strip(tall, a, height, here, there, width)
+    fills_only_its_strip(tall, b, height, there, a.path, width)
+    geometry.either_order(here, there, width)
+    prove overlap(a.path, b.path, width)
+  }
+}
+
 proof fn connections_are_apart(
   design: Coil,
   tall: Set<Piece>,
@@ -80,6 +119,7 @@ proof fn connections_are_apart(
   point_is_not_shared(design, i, j, b.path.from)
   point_is_not_shared(design, i, j, b.path.to)
   prove not clash(tall, a, b, 2 * design.grid.diameter)
+  shared_space_is_a_clash(tall, a, b, 2 * design.grid.diameter)
 }
 
 proof fn no_end_is_shared(design: Coil, tall: Set<Piece>) {
