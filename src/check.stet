@@ -6,7 +6,7 @@ import ./collisions
 import ./ends
 import ./faults { Fault }
 import ./flow { Flow }
-import ./heights
+import ./heights { Choice }
 import ./paths
 import ./stock
 
@@ -22,9 +22,16 @@ pub fn examine(design: Coil) -> Findings {
   claim if result.passes() {
     every connection in design.connections {
       every branch in connection.branches {
-        stock.is_stocked(design, :low, connection.stem, branch)
-          or (connection.fitting is :bend
-            and stock.is_stocked(design, :tall, connection.stem, branch))
+        stock.is_stocked_at_height(design, result.tall, connection.piece_to(branch))
+      }
+    }
+  }
+
+  // No group is given a collision if some choice of heights works for it.
+  claim every face: Face {
+    every choice: Choice {
+      every fault in collisions.find_faults(design, result.tall) {
+        if heights.works(design, face, choice) { not heights.blames(fault, design, face, choice) }
       }
     }
   }
@@ -59,6 +66,26 @@ pub fn examine(design: Coil) -> Findings {
     flow.never_repeats_a_tube(design) and flow.goes_one_way(design)
   } by {
     flow.unopposed_flow_goes_one_way(design, traced)
+  }
+
+  prove every face: Face {
+    every choice: Choice {
+      every fault in collisions.find_faults(design, tall) {
+        if heights.works(design, face, choice) { not heights.blames(fault, design, face, choice) }
+      }
+    }
+  } by {
+    heights.working_group_is_not_blamed(design, tall, fault, face, choice)
+  }
+
+  prove every connection in design.connections {
+    every branch in connection.branches {
+      if found.is_empty() {
+        stock.is_stocked_at_height(design, tall, connection.piece_to(branch))
+      }
+    }
+  } by {
+    heights.clear_piece_keeps_to_stock(design, tall, connection, connection.piece_to(branch))
   }
 
   Findings { flow: traced, tall, faults: found }

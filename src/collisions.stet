@@ -55,11 +55,45 @@ pub spec fn has_room_under(over: Footprint, under: Footprint, width: Int) -> Boo
     and not passes_within(under.path, over.path.to, width)
 }
 
+pub spec fn may_overlap(
+  a: Footprint,
+  is_a_tall: Bool,
+  b: Footprint,
+  is_b_tall: Bool,
+  width: Int,
+) -> Bool {
+  (is_a_tall and not is_b_tall and has_room_under(a, b, width))
+    or (is_b_tall and not is_a_tall and has_room_under(b, a, width))
+}
+
 // Whether the two overlap, and their heights don't allow it.
 pub spec fn clash(tall: Set<Piece>, a: Footprint, b: Footprint, width: Int) -> Bool {
   overlap(a.path, b.path, width)
-    and not (tall.has(a.piece) and not tall.has(b.piece) and has_room_under(a, b, width))
-    and not (tall.has(b.piece) and not tall.has(a.piece) and has_room_under(b, a, width))
+    and not may_overlap(a, tall.has(a.piece), b, tall.has(b.piece), width)
+}
+
+// Whether the fault is a collision between two of these strips, which really do clash.
+spec fn is_clash_among(fault: Fault, placed: [Footprint], tall: Set<Piece>, width: Int) -> Bool {
+  opaque
+  fault is :collision(first, second) and any a in placed {
+    any b in placed {
+      a.piece == first and b.piece == second and clash(tall, a, b, width)
+    }
+  }
+}
+
+// The same, for any two strips of the design.
+pub spec fn is_clash(fault: Fault, design: Coil, tall: Set<Piece>) -> Bool {
+  opaque
+  fault is :collision(first, second) and any a: Footprint {
+    any b: Footprint {
+      is_strip(design, first.face, a)
+        and is_strip(design, first.face, b)
+        and a.piece == first
+        and b.piece == second
+        and clash(tall, a, b, 2 * design.grid.diameter)
+    }
+  }
 }
 
 pub spec fn has_no_collision(design: Coil, tall: Set<Piece>, face: Face) -> Bool {
@@ -138,7 +172,16 @@ fn footprints(design: Coil, face: Face) -> List<Footprint> {
     .flat_map(connection => footprints_of(design.grid, connection))
 }
 
+pub spec fn is_from_left(placed: [Footprint]) -> Bool {
+  every j in 0..placed.size {
+    every i in 0..j { placed[i].path.left() <= placed[j].path.left() }
+  }
+}
+
 pub fn footprints_from_left(design: Coil, face: Face) -> List<Footprint> {
+  claim every strip: Footprint { result.has(strip) == is_strip(design, face, strip) }
+  claim is_from_left(result)
+
   footprints(design, face).sorted_by(footprint => footprint.path.left())
 }
 
@@ -180,14 +223,13 @@ fn is_allowed(tall: Set<Piece>, a: Footprint, b: Footprint, width: Gap) -> Bool 
 // Every piece that collides is named. A pair is left out if both of its pieces have been named
 // already, since a tangle can have far more pairs than anyone could read.
 fn sweep(placed: [Footprint], tall: Set<Piece>, width: Gap) -> List<Fault> {
-  proved require every j in 0..placed.size {
-    every i in 0..j { placed[i].path.left() <= placed[j].path.left() }
-  }
-
+  proved require is_from_left(placed)
   claim result.is_empty() == are_apart(placed, tall, width)
+  claim every fault in result { is_clash_among(fault, placed, tall, width) }
 
   var found = List<Fault>(), is_named = List.filled(placed.size, false)
   for i, first in placed {
+    invariant every fault in found { is_clash_among(fault, placed, tall, width) }
     invariant found.is_empty()
       == every k in 0..i { is_clear_of(placed, tall, k, placed.size, width) }
     invariant if found.is_empty() {
@@ -196,6 +238,7 @@ fn sweep(placed: [Footprint], tall: Set<Piece>, width: Gap) -> List<Fault> {
 
     spec was_empty = found.is_empty()
     for j in i + 1..placed.size {
+      invariant every fault in found { is_clash_among(fault, placed, tall, width) }
       invariant found.is_empty() == (was_empty and is_clear_of(placed, tall, i, j, width))
       invariant if found.is_empty() {
         every named in is_named { not named }
@@ -239,6 +282,7 @@ fn sweep(placed: [Footprint], tall: Set<Piece>, width: Gap) -> List<Fault> {
 
 fn collisions_on(design: Coil, tall: Set<Piece>, face: Face) -> List<Fault> {
   claim result.is_empty() == has_no_collision(design, tall, face)
+  claim every fault in result { is_clash(fault, design, tall) }
 
   sweep(footprints_from_left(design, face), tall, design.grid.diameter * units_per_micrometer)
 }
@@ -247,6 +291,7 @@ fn collisions_on(design: Coil, tall: Set<Piece>, face: Face) -> List<Fault> {
 pub fn find_faults(design: Coil, tall: Set<Piece>) -> List<Fault> {
   claim result.is_empty()
     == (has_no_collision(design, tall, :front) and has_no_collision(design, tall, :back))
+  claim every fault in result { is_clash(fault, design, tall) }
   claim if result.is_empty()
       and ends.has_right_ends_everywhere(design)
       and ends.stays_in_grid(design) {

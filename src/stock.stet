@@ -1,6 +1,6 @@
 // Checks that a stocked size spans each bend, and each leg of a split or a merge.
 
-import ./coil { Coil, Height }
+import ./coil { Coil, Height, Piece }
 import ./faults { Fault }
 import ./grid { Grid, Micrometers, Tube, units_per_micrometer }
 
@@ -28,6 +28,11 @@ pub spec fn is_stocked(design: Coil, height: Height, a: Tube, b: Tube) -> Bool {
   } else {
     any size in design.stock { spans(design, size, a, b) }
   }
+}
+
+pub spec fn is_stocked_at_height(design: Coil, tall: Set<Piece>, piece: Piece) -> Bool {
+  if not tall.has(piece) { return is_stocked(design, :low, piece.from, piece.to) }
+  piece.fitting is :bend and is_stocked(design, :tall, piece.from, piece.to)
 }
 
 fn squared_span(layout: Grid, a: Tube, b: Tube) -> Int {

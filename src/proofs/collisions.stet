@@ -2,17 +2,22 @@
 
 part of collisions
 
-proof fn far_means_apart(a: Segment, b: Segment, width: Gap) {
+pub proof fn far_means_apart(a: Segment, b: Segment, width: Gap) {
   claim if a.is_far_from(b, width) { not overlap(a, b, width) }
 
   if a.is_far_from(b, width) { geometry.far_boxes_are_apart(a, b, width) }
 }
 
-proof fn order_is_ignored(a: Segment, b: Segment, width: Gap) {
+pub proof fn order_is_ignored(a: Segment, b: Segment, width: Gap) {
   claim overlap(a, b, width) == overlap(b, a, width)
   claim not overlap(a, a, width)
 
   geometry.either_order(a, b, width)
+}
+
+pub proof fn piece_has_one_strip(design: Coil, face: Face, a: Footprint, b: Footprint) {
+  require is_strip(design, face, a), is_strip(design, face, b)
+  claim if a.piece == b.piece { a == b }
 }
 
 spec fn are_apart(placed: [Footprint], tall: Set<Piece>, width: Gap) -> Bool {
