@@ -33,6 +33,13 @@ fn check_file(options: Options) -> u8 {
     }
   }
 
+  // Parts are only listed for a coil that passed, and with the heights that it passed with.
+  claim before parts.write(listed, tall) {
+    any check.examine(examined) returned findings {
+      identical(examined, listed) and findings.passes() and identical(findings.tall, tall)
+    }
+  }
+
   contents = io.reader_or_stdin(options.file.path()).read_all() catch e {
     return give_up(options, "{e.reason}")
   }

@@ -35,6 +35,20 @@ pub spec fn is_stocked_at_height(design: Coil, tall: Set<Piece>, piece: Piece) -
   piece.fitting is :bend and is_stocked(design, :tall, piece.from, piece.to)
 }
 
+// Whether the size is at least as near to the distance as the other is, and no larger if they tie.
+spec fn is_as_near(design: Coil, size: Int, other: Int, a: Tube, b: Tube) -> Bool {
+  size == other
+    or (size < other) == (squared_double_span(design.grid, a, b) <= (size + other) * (size + other))
+}
+
+pub spec fn is_nearest(design: Coil, height: Height, size: Micrometers, a: Tube, b: Tube) -> Bool {
+  opaque
+  sizes = if height is :tall { design.tall_stock } else { design.stock }
+  sizes.has(size) and spans(design, size, a, b) and every other in sizes {
+    if spans(design, other, a, b) { is_as_near(design, size, other, a, b) }
+  }
+}
+
 fn squared_span(layout: Grid, a: Tube, b: Tube) -> Int {
   claim result == squared_double_span(layout, a, b)
 
@@ -65,17 +79,61 @@ pub fn has_size_for(design: Coil, height: Height, a: Tube, b: Tube) -> Bool {
 // Whether the distance is on the first size's side of the point halfway between the two. At that
 // point, the smaller is the better.
 fn is_better(size: Micrometers, other: Micrometers, squared_distance: Int) -> Bool {
+  claim every distance: Size {
+    if distance * distance == squared_distance and size != other {
+      (miss, other_miss) = ((distance - 2 * size).abs(), (distance - 2 * other).abs())
+      result == (miss < other_miss or (miss == other_miss and size < other))
+    }
+  }
+
   halfway = (size + other) * units_per_micrometer / 2
   (size < other) == (squared_distance <= halfway * halfway)
 }
 
+proof fn nearness_carries_over(
+  design: Coil,
+  best: Micrometers,
+  middle: Micrometers,
+  worst: Micrometers,
+  a: Tube,
+  b: Tube,
+) {
+  claim if is_as_near(design, best, middle, a, b) and is_as_near(design, middle, worst, a, b) {
+    is_as_near(design, best, worst, a, b)
+  }
+
+  // The halfway points are in the same order as the sizes.
+  (x, y, z) = (best + middle, best + worst, middle + worst)
+  prove (x <= y) == (x * x <= y * y)
+    and (x <= z) == (x * x <= z * z)
+    and (y <= z) == (y * y <= z * z)
+  prove (x < y) == (x * x < y * y) and (x < z) == (x * x < z * z) and (y < z) == (y * y < z * z)
+}
+
 // Of the sizes that span the two tubes, the nearest to their exact distance.
 pub fn nearest_size(design: Coil, height: Height, a: Tube, b: Tube) -> Micrometers? {
+  claim (result is not none) == is_stocked(design, height, a, b)
+  claim if result is some(size) { is_nearest(design, height, size, a, b) }
+
   squared_distance = squared_span(design.grid, a, b)
   var nearest: Micrometers? = none
-  for size in design.sizes(height) {
+  sizes = design.sizes(height)
+  for at, size in sizes {
+    invariant if nearest is some(best) { sizes.has(best) and spans(design, best, a, b) }
+    invariant every k in 0..at {
+      if spans(design, sizes[k], a, b) {
+        nearest is some(best) and is_as_near(design, best, sizes[k], a, b)
+      }
+    }
+
     if not fits(size, design.tolerance, squared_distance) { continue }
     if nearest is some(other) and not is_better(size, other, squared_distance) { continue }
+    prove every k in 0..at {
+      if spans(design, sizes[k], a, b) { is_as_near(design, size, sizes[k], a, b) }
+    } by {
+      nearness_carries_over(design, size, nearest else size, sizes[k], a, b)
+    }
+
     nearest = size
   }
 
