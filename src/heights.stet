@@ -121,7 +121,6 @@ fn plans_from_stock(design: Coil, placed: [Footprint]) -> Plans {
 
   var is_ruled_out = List.filled(2 * placed.size, false)
   for at, footprint in placed {
-    invariant is_ruled_out.size == 2 * placed.size
     invariant every k in 0..at {
       is_ruled_out[2 * k] != may_be(design, placed[k].piece, false)
         and is_ruled_out[2 * k + 1] != may_be(design, placed[k].piece, true)
@@ -145,11 +144,12 @@ fn find_plans(design: Coil, placed: [Footprint], width: Gap) -> Plans {
 
   var plans = plans_from_stock(design, placed), is_stuck = List.filled(placed.size, false)
   spec fresh = plans
-  proof nothing_is_swept(fresh, design, placed, is_stuck, width)
   for i, first in placed {
+    // The plans record every overlap so far, and have ruled out no choice that works.
     invariant has_swept(plans, fresh, placed, is_stuck, i, 0, width)
 
     for j in i + 1..placed.size {
+      // The same holds partway through one piece's neighbors.
       invariant has_swept(plans, fresh, placed, is_stuck, i, j, width)
 
       second = placed[j]
@@ -234,7 +234,7 @@ pub fn choose(design: Coil) -> Set<Piece> {
 
   if design.tall_stock.is_empty() {
     proof low_is_the_only_choice(design, :front, Set())
-    proof low_is_the_only_choice(design, :back, Set())
+    proof low_is_the_only_choice(design, :back, Set())  // The faces are alike in this.
     return Set()
   }
 

@@ -107,7 +107,6 @@ proof fn nearness_carries_over(
   prove (x <= y) == (x * x <= y * y)
     and (x <= z) == (x * x <= z * z)
     and (y <= z) == (y * y <= z * z)
-  prove (x < y) == (x * x < y * y) and (x < z) == (x * x < z * z) and (y < z) == (y * y < z * z)
 }
 
 // Of the sizes that span the two tubes, the nearest to their exact distance.

@@ -97,7 +97,6 @@ proof fn shared_space_is_a_clash(tall: Set<Piece>, a: Footprint, b: Footprint, w
     fills_only_its_strip(tall, a, height, here, there, width)
     fills_only_its_strip(tall, b, height, there, a.path, width)
     geometry.either_order(here, there, width)
-    prove overlap(a.path, b.path, width)
   }
 }
 
@@ -118,12 +117,10 @@ proof fn connections_are_apart(
   claim not need_same_space(tall, a, b, 2 * design.grid.diameter)
 
   (first, second) = (design.connections[i], design.connections[j])
-  prove has_tube_at(design.grid, first, a.path.from) and has_tube_at(design.grid, first, a.path.to)
   prove has_tube_at(design.grid, second, b.path.from)
     and has_tube_at(design.grid, second, b.path.to)
   point_is_not_shared(design, i, j, b.path.from)
   point_is_not_shared(design, i, j, b.path.to)
-  prove not clash(tall, a, b, 2 * design.grid.diameter)
   shared_space_is_a_clash(tall, a, b, 2 * design.grid.diameter)
 }
 

@@ -147,22 +147,6 @@ proof fn joining_extends(plans: Plans, before: Plans, a: Int, b: Int, is_allowed
   claim is_allowed or is_out(plans, a)
 }
 
-proof fn joining_admits(
-  plans: Plans,
-  before: Plans,
-  a: Int,
-  b: Int,
-  is_allowed: Bool,
-  placed: [Footprint],
-  choice: Choice,
-) {
-  require has_options(before, 2 * placed.size), 0 <= a < 2 * placed.size, 0 <= b < 2 * placed.size
-  require is_joined(plans, before, a, b, is_allowed), admits(before, placed, choice)
-  require takes(choice, placed, a) == takes(choice, placed, b),
-    is_allowed or not takes(choice, placed, a)
-  claim admits(plans, placed, choice)
-}
-
 proof fn crossing_follows(
   plans: Plans,
   before: Plans,
@@ -189,10 +173,6 @@ proof fn crossing_follows(
     if allows_all(choice, placed, width) and admits(before, placed, choice) {
       admits(plans, placed, choice)
     }
-  } by {
-    prove allows(choice, placed[over], placed[under], width)
-      and allows(choice, placed[under], placed[over], width)
-    joining_admits(plans, before, 2 * over + 1, 2 * under, has_room, placed, choice)
   }
 }
 
@@ -205,29 +185,6 @@ proof fn ring_follows(plans: Plans, before: Plans, placed: [Footprint], at: Int,
   require has_options(before, 2 * placed.size), has_options(plans, 2 * placed.size)
   require 0 <= at < placed.size, rules_out_ring(plans, before, at)
   claim follows(plans, before, placed, width)
-
-  is_allowed = plan_of(before, 2 * at) != plan_of(before, 2 * at + 1)
-  joining_extends(plans, before, 2 * at, 2 * at, is_allowed)
-  prove every choice: Choice {
-    if admits(before, placed, choice) { admits(plans, placed, choice) }
-  } by {
-    prove is_allowed or takes(choice, placed, 2 * at) == takes(choice, placed, 2 * at + 1)
-    joining_admits(plans, before, 2 * at, 2 * at, is_allowed, placed, choice)
-  }
-}
-
-proof fn crossing_stays(
-  plans: Plans,
-  before: Plans,
-  placed: [Footprint],
-  over: Int,
-  under: Int,
-  width: Int,
-) {
-  require before.is_ruled_out.size == 2 * placed.size, extends(plans, before)
-  claim if records_crossing(before, placed, over, under, width) {
-    records_crossing(plans, placed, over, under, width)
-  }
 }
 
 proof fn overlap_follows(
@@ -266,9 +223,6 @@ proof fn overlap_follows(
   crossing_follows(both_ways, one_way, placed, j, i, width)
   ring_follows(plans, both_ways, placed, i, width)
   follows_in_turn(plans, both_ways, one_way, placed, width)
-  follows_in_turn(plans, one_way, before, placed, width)
-  crossing_stays(plans, one_way, placed, i, j, width)
-  crossing_stays(plans, both_ways, placed, j, i, width)
 }
 
 // ## The sweep
@@ -302,17 +256,6 @@ spec fn has_swept(
         if i < first or (i == first and j < second) { records_pair(plans, placed, i, j, width) }
       }
     }
-}
-
-proof fn nothing_is_swept(
-  fresh: Plans,
-  design: Coil,
-  placed: [Footprint],
-  is_stuck: [Bool],
-  width: Gap,
-) {
-  require is_fresh(fresh, design, placed), is_stuck.size == placed.size, not is_stuck.has(true)
-  claim has_swept(fresh, fresh, placed, is_stuck, 0, 0, width)
 }
 
 proof fn rest_are_far(
@@ -352,11 +295,6 @@ proof fn pair_is_skipped(
   collisions.far_means_apart(placed[i].path, placed[j].path, width)
 }
 
-proof fn pair_stays(plans: Plans, before: Plans, placed: [Footprint], i: Int, j: Int, width: Int) {
-  require before.is_ruled_out.size == 2 * placed.size, extends(plans, before)
-  claim if records_pair(before, placed, i, j, width) { records_pair(plans, placed, i, j, width) }
-}
-
 proof fn pair_is_added(
   plans: Plans,
   before: Plans,
@@ -376,15 +314,6 @@ proof fn pair_is_added(
     }
 
   claim has_swept(plans, fresh, placed, is_stuck, i, j + 1, width)
-
-  follows_in_turn(plans, before, fresh, placed, width)
-  prove every a in 0..placed.size {
-    every b in 0..placed.size {
-      if records_pair(before, placed, a, b, width) { records_pair(plans, placed, a, b, width) }
-    }
-  } by {
-    pair_stays(plans, before, placed, a, b, width)
-  }
 }
 
 spec fn is_finished(plans: Plans, design: Coil, placed: [Footprint], width: Int) -> Bool {
@@ -401,18 +330,6 @@ spec fn is_finished(plans: Plans, design: Coil, placed: [Footprint], width: Int)
     }
 }
 
-proof fn fresh_admits(fresh: Plans, design: Coil, placed: [Footprint], choice: Choice) {
-  require is_fresh(fresh, design, placed), is_in_stock(choice, design, placed)
-  claim admits(fresh, placed, choice)
-
-  prove every option in 0..2 * placed.size {
-    not (takes(choice, placed, option) and is_out(fresh, option))
-  } by {
-    prove fresh.is_ruled_out[2 * (option / 2)] != may_be(design, placed[option / 2].piece, false)
-    prove fresh.is_ruled_out[2 * (option / 2) + 1] != may_be(design, placed[option / 2].piece, true)
-  }
-}
-
 proof fn all_are_swept(
   plans: Plans,
   fresh: Plans,
@@ -425,23 +342,10 @@ proof fn all_are_swept(
     has_swept(plans, fresh, placed, is_stuck, placed.size, 0, width)
   claim is_finished(plans, design, placed, width)
 
-  prove records_stock(fresh, design, placed)
-  prove records_stock(plans, design, placed)
   prove every i in 0..placed.size {
     every j in 0..placed.size { records_pair(plans, placed, i, j, width) }
   } by {
     collisions.order_is_ignored(placed[i].path, placed[j].path, width)
-    prove i == j
-      or records_pair(plans, placed, i, j, width)
-      or records_pair(plans, placed, j, i, width)
-  }
-
-  prove every choice: Choice {
-    if is_in_stock(choice, design, placed) and allows_all(choice, placed, width) {
-      admits(plans, placed, choice)
-    }
-  } by {
-    fresh_admits(fresh, design, placed, choice)
   }
 }
 
@@ -496,18 +400,6 @@ spec fn is_taken_from(tall: Set<Piece>, plans: Plans, ranks: [Rank], placed: [Fo
   }
 }
 
-proof fn raised_is_in_stock(
-  plans: Plans,
-  ranks: [Rank],
-  design: Coil,
-  placed: [Footprint],
-  at: Int,
-  width: Gap,
-) {
-  require is_finished(plans, design, placed, width), 0 <= at < placed.size
-  claim if is_raised(plans, ranks, at) { may_be(design, placed[at].piece, true) }
-}
-
 // What's raised over something has room for it, and that something may be low, and is.
 proof fn raised_has_room(
   plans: Plans,
@@ -526,7 +418,6 @@ proof fn raised_has_room(
   claim not is_raised(plans, ranks, under) and may_be(design, placed[under].piece, false)
 
   prove records_pair(plans, placed, over, under, width) and records_stock(plans, design, placed)
-  prove not is_out(plans, 2 * over + 1)
 }
 
 // Where a choice works, each piece has two different plans, and one of them is taken.
@@ -550,9 +441,7 @@ proof fn one_plan_is_taken(
     is_raised(plans, ranks, i) or is_raised(plans, ranks, j)
   }
 
-  prove takes(choice, placed, 2 * i) != takes(choice, placed, 2 * i + 1)
   prove plan_of(plans, 2 * i) != plan_of(plans, 2 * i + 1) and not has_no_plan(plans, i)
-  prove records_pair(plans, placed, i, j, width) and records_stock(plans, design, placed)
 }
 
 spec fn is_settled(
@@ -582,12 +471,6 @@ proof fn tall_has_room(
     collisions.has_room_under(a, b, width)
       and not tall.has(b.piece)
       and may_be(design, b.piece, false)
-  }
-
-  prove every over in 0..placed.size {
-    if placed[over] == a and is_raised(plans, ranks, over) { may_be(design, a.piece, true) }
-  } by {
-    raised_is_in_stock(plans, ranks, design, placed, over, width)
   }
 
   prove every over in 0..placed.size {
@@ -628,8 +511,6 @@ proof fn pair_works(
 
   collisions.order_is_ignored(placed[i].path, placed[j].path, width)
   one_plan_is_taken(plans, ranks, design, placed, choice, i, j, width)
-  prove if is_raised(plans, ranks, i) { tall.has(placed[i].piece) }
-  prove if is_raised(plans, ranks, j) { tall.has(placed[j].piece) }
   tall_has_room(tall, plans, ranks, design, placed, placed[i], placed[j], width)
   tall_has_room(tall, plans, ranks, design, placed, placed[j], placed[i], width)
 }
@@ -655,8 +536,6 @@ proof fn clear_strip_is_in_stock(
     tall_has_room(tall, plans, ranks, design, placed, other, strip, width)
   } else if not may_be(design, strip.piece, false) {
     alone = Choice { group: [strip], tall: [strip.piece] }
-    prove may_be(design, strip.piece, true) and alone.tall.has(strip.piece)
-    prove is_in_stock(alone, design, placed) and allows_all(alone, placed, width)
     pair_works(tall, plans, ranks, design, placed, alone, at, at, width)
   }
 }
@@ -721,7 +600,6 @@ proof fn settled_face_works(
   } by {
     works_on_list(design, face, placed, choice)
     choice_is_matched(tall, plans, ranks, design, placed, choice, width)
-    works_on_list(design, face, placed, with_heights(choice, tall))
   }
 
   prove every at in 0..placed.size {
@@ -747,15 +625,6 @@ proof fn listed_are_taken(
     agrees_on(face, chosen, tall)
   require lists_face(placed, design, face)
   claim is_taken_from(chosen, plans, ranks, placed)
-
-  prove every strip in placed { strip.piece.face == face }
-  prove every a in placed {
-    every b in placed {
-      if a.piece == b.piece { a == b }
-    }
-  } by {
-    collisions.piece_has_one_strip(design, face, a, b)
-  }
 }
 
 proof fn listed_plans_work(
@@ -778,17 +647,11 @@ proof fn listed_plans_work(
     listed_are_taken(design, face, placed, plans, ranks, tall, chosen)
     settled_face_works(design, face, placed, plans, ranks, chosen)
   }
-
-  prove every strip in placed { strip.piece.face == face }
 }
 
 proof fn low_is_the_only_choice(design: Coil, face: Face, tall: Set<Piece>) {
   require design.tall_stock.is_empty(), tall.is_empty()
   claim misses_no_choice(design, face, tall) and keeps_to_stock(design, face, tall)
-
-  prove every piece: Piece {
-    may_be(design, piece, false) and not may_be(design, piece, true) and not tall.has(piece)
-  }
 }
 
 // ## What it means for the faults
