@@ -4,8 +4,9 @@ Checks the circuits of a cooling coil before it goes to the factory. It follows 
 through every tube, bend, split and merge, lists the faults, and marks them on a drawing of each face.
 
     stet build
-    tmp/main examples/condenser.coil    # passes
-    tmp/main examples/faulty.coil       # has seven faults
+    tmp/main examples/condenser.coil            # passes
+    tmp/main examples/faulty.coil               # has seven faults
+    tmp/main --parts examples/condenser.coil    # lists its bends and legs
 
 Give `-` to read standard input. The exit code is 0 if the coil passes, 1 if it has faults, and 2 if
 the design can't be read or the report can't be written.
@@ -57,6 +58,21 @@ Rows are lettered from A, and the tubes in each are numbered from 1. Lines may c
 | `FACE split TUBE to TUBE TUBE ...` | Flow leaves one tube, and enters two or more. |
 | `FACE merge TUBE TUBE ... to TUBE` | Flow leaves two or more tubes, and enters one. |
 
+## Low and tall bends
+
+The checker chooses each bend's height. A bend may be low if a `stock` size spans it, and tall if a
+`tall-stock` size does. If neither does, it's low and has the S fault. The legs of splits and merges
+are always low.
+
+Two things overlap if their center lines come closer than a diameter on a face. That's only allowed
+where a tall bend crosses a low bend or leg, whose center line stays at least a diameter from the
+centers of both of the tall one's tubes. Nothing passes over an inlet or an outlet, but a bend of
+either height may pass over an unused tube.
+
+Things that overlap, directly or through others, form a group. Each group gets the heights that allow
+all of its overlaps with the fewest tall bends. In a tie, its first-written bend stays low. If no
+heights work, its overlaps are collisions, and none of its bends is drawn as tall.
+
 ## Reading the report
 
 It lists the circuits, draws the two faces, and then lists the faults. This is how it ends for
@@ -89,7 +105,8 @@ FAIL: 7 faults
 ```
 
 The numbers above a drawing line up with row A, and those below with row B. A face is drawn twelve
-tubes at a time. A mark such as `[O+]` stands for three or more kinds of fault at one tube.
+tubes at a time. A mark such as `[O+]` stands for three or more kinds of fault at one tube. The
+tubes of a tall bend are drawn as `T` on its face, and then the legend has a line that says so.
 
 | Mark | Fault |
 |-|-|
@@ -98,7 +115,7 @@ tubes at a time. A mark such as `[O+]` stands for three or more kinds of fault a
 | C | One end of a tube has several connections. |
 | U | A tube is listed as unused, but is connected. |
 | S | No stocked size spans a bend, or a leg of a split or a merge. |
-| X | A bend or a leg crosses another connection, or comes too close to it. |
+| X | A bend or a leg crosses another connection, or comes too close to it, and no heights suit their group. |
 | L | Tubes form a sealed loop. |
 | R | Flow comes back to a tube that it has been through. |
 | W | Flow runs the wrong way into an inlet, a split or a merge. |
@@ -106,6 +123,27 @@ tubes at a time. A mark such as `[O+]` stands for three or more kinds of fault a
 | N | No inlet feeds these tubes. |
 | B | Two circuits or branches are too unequal in length. |
 | E | Every tube is listed as unused. This one isn't drawn. |
+
+## Listing the parts
+
+With `--parts`, a coil that passes gets this list in place of the report. One with faults gets the
+usual report.
+
+```
+Parts
+  low 25.4 mm: 2
+  tall 44 mm: 1
+
+Front face
+  low 25.4 mm: A3 B2
+  tall 44 mm: A2 B3
+
+Back face
+  low 25.4 mm: A1 A2
+```
+
+The kinds are `low`, `leg` and `tall`. Each part gets the size of its height that's nearest to the
+exact distance, and in a tie the smaller. Lines are sorted by kind, then by size, then by tube.
 
 ## What's proved, and what's tested
 
@@ -115,27 +153,36 @@ These are proved of every design, once it has been read. If the coil passes:
 - Each used tube lies on a path from an inlet to an outlet, along which the flow always leaves a tube
   on the opposite face.
 - Flow from an inlet never comes back to a tube, and goes only one way in each.
-- A stocked size spans each bend and each leg, within the tolerance, with no rounding.
-- On each face, the center lines of two connections are at least a diameter apart at every point.
-  Nor does a leg come closer than that to the tube where another leg of its fitting ends.
+- A stocked size of its height spans each bend and each leg, within the tolerance, with no rounding.
+  Only bends are tall.
+- On each face and at each height, the center lines of two connections are at least a diameter apart
+  at every point. A tall bend also fills the low height at its two tubes, and an inlet or an outlet
+  fills both. Nor does a leg come closer than that to the tube where another leg of its fitting ends.
 - No path from an inlet to an outlet has more tubes than another by more than `max-imbalance`. The
   stricter rule for branches, from where they part to where they meet again, is only tested.
 
 The checks of the ends, the sizes and the collisions are also proved to find nothing in a coil that
-keeps their rules. That the checks of flow and of lengths pass a sound coil is only tested. When a
+keeps their rules. In any coil, the check of collisions names nothing in a group that some choice of
+heights works for. That the checks of flow and of lengths pass a sound coil is only tested. When a
 design is checked, the exit code is proved to be 0 only if the coil passes.
 
-The proofs start from what the reader returns, and stop at whether there are any faults. The rest is
-only tested, by examples and on random designs:
+Parts are proved to be listed only for a coil that passed, with the heights that it passed with. Each
+bend and leg gets a part of its kind, with the nearest size that spans it, and there are no other
+parts. Sorting, counting and printing them are only tested.
+
+The proofs start from what the reader returns, and stop at whether there are any faults and at the
+parts before they're printed. The rest is only tested, by examples and on random designs:
 
 | Job | What it's compared with |
 |-|-|
 | Reading a design | The design that the text was written from. A stray word has to be refused at its line. |
-| Passing a sound coil | Coils that are grown to keep every rule, sizes and collisions included. |
+| Passing a sound coil | Coils that are grown to keep every rule, sizes and collisions included, with crossings and without. |
+| The fewest tall bends, ties, and a group with no choice | A model that tries every choice of heights. |
+| The printed parts list, its order and its counts | The design, by reading the list back and fitting the coil from it. |
 | Which connections a collision names | A model that finds their closest points exactly, on random grids. |
 | Whether branches are even | A model that compares every two ways between the same places. |
 | An imbalance's place, branches and lengths | A model that lists every path. |
-| Each fault's kind, and its marks and tubes in the report | Those models, by reading the printed report back. |
+| Each fault's kind, its marks and tubes in the report, and each `T` | Those models, by reading the printed report back. |
 | The list of circuits | The model's flow, for the tubes and their order. |
 
 The wording of messages, and the lines that are drawn for bends, are tested by examples alone.
@@ -146,7 +193,7 @@ of lengths rely on: that a loop is found whenever the flow can't be put in order
 meet no further from the outlets than they begin. If one of those checks failed, the program would
 stop with exit code 101, and pass nothing.
 
-A sound coil of a million tubes takes a few seconds. Two things take time that grows with the square of
-their size. One is a tangle of long bends that overlap, where 100,000 take several seconds. The other
-is a mesh of unequal branches that keep splitting and merging with their neighbors, where 10,000 tubes
-take about a second.
+A sound coil of a million tubes takes a few seconds, even with crossings all over it. Two things take
+time that grows with the square of their size. One is a tangle of long bends that overlap, where
+100,000 take about ten seconds, or twice that if there's tall stock. The other is a mesh of unequal
+branches that keep splitting and merging with their neighbors, where 10,000 tubes take about a second.
