@@ -1,7 +1,10 @@
 # Notes
 
 ## Open questions about the spec
-None.
+- Should a circuit line with an odd number of tubes be refused, or get its outlet at the back? Its flow
+  leaves the last tube at the back (rule 3), but the ticket puts the outlet at the front, and doesn't
+  list it among the refusals. For now it's read as the ticket says, so the coil fails as it would the
+  long way: that tube is crowded at the front, and open at the back.
 
 ## Rules that must always hold
 1. A coil never passes unless every used tube has exactly one connection at each end.
@@ -17,6 +20,10 @@ None.
 8. A group is never given a collision if some choice of heights would allow all of its overlaps.
 9. The parts list gives the heights that the coil passed with. It names every bend and leg exactly
    once, with a stocked size that spans it, and its counts agree with its faces.
+10. A coil gets the same report and the same parts list whether its circuits are written on one line or
+    the long way, apart from the line numbers that faults cite.
+11. In a coil that passes, refrigerant goes through a circuit line's tubes in just the order that it
+    lists them.
 
 ## Other rules
 - The longest branch may have 25% more tubes than the shortest, unless the design sets another limit.
@@ -37,6 +44,9 @@ None.
 - A part gets the nearest size of its height that spans it, and in a tie the smaller.
 - In the parts list, legs with the same size and first tube are in the order of their second tubes.
   Its counts are plain digits, with no commas.
+- A circuit line's connections count as written at that line, in the order of flow. So in a tie between
+  heights, the bend that comes earlier in the line stays low.
+- A fault at an end cites a line for each connection there, so it may cite a circuit line twice.
 - Every tube that isn't listed as `unused` is a used tube.
 - Branches are measured from where they part to where they meet again, or to their outlets. Those
   that merge are measured back to where they parted, or to their inlets.
@@ -48,8 +58,10 @@ None.
 - Flow is followed through every connection as it's written, even at a crowded end or an unused tube.
 - A bend is as wide as a tube. It may touch another connection.
 - Every bend that collides is named, but a pair is left out if both of its bends have been named.
-- A design is refused if it names a tube that isn't in the grid, names one twice in a line, repeats a
-  setting, or has tubes so fat that they overlap. Only one mistake is given, not always the earliest.
+- A design is refused if it names a tube that isn't in the grid, names one twice in a line, has a
+  circuit line with fewer than two tubes, repeats a setting, or has tubes so fat that they overlap.
+  Only one mistake is given, not always the earliest.
+- A tube that's in two circuit lines isn't refused. It has crowded ends.
 - A length may also be written with a plus sign or an exponent, as in `+2.54e1`.
 - A line ends with LF, CR LF or CR, and one file may mix them.
 - Tube names may be in either case. Keywords are in lower case.
