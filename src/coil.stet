@@ -48,6 +48,23 @@ pub fn Connection.describe(self, grid: Grid) -> Text {
   }
 }
 
+// The connections that a circuit line is short for, in the order of flow. The headers are at the
+// front, so an odd number of tubes puts the outlet at the wrong end, which the checks then find.
+pub fn circuit(tubes: [Tube], line: Int) -> List<Connection> {
+  require tubes.size >= 2
+
+  List.filled_by(tubes.size + 1, step => {
+    if step == 0 {
+      Connection { face: :front, fitting: :inlet, stem: tubes[0], branches: [], line }
+    } else if step == tubes.size {
+      Connection { face: :front, fitting: :outlet, stem: tubes[step - 1], branches: [], line }
+    } else {
+      face: Face = if step % 2 == 1 { :back } else { :front }
+      Connection { face, fitting: :bend, stem: tubes[step - 1], branches: [tubes[step]], line }
+    }
+  })
+}
+
 // A part of a connection that takes up room on a face: a bend, one leg of a split or a merge, or
 // the stub of an inlet or an outlet, which stands straight out and so goes from its tube to itself.
 pub data Piece { face: Face, fitting: Fitting, from: Tube, to: Tube, line: Int }

@@ -19,7 +19,7 @@ fn Statement.error(self, take message: Text) -> InvalidDesign {
 
 const keywords: List<Text> = [
   "rows", "tubes-per-row", "tube-pitch", "row-pitch", "diameter", "shifted", "stock", "tall-stock",
-  "tolerance", "max-imbalance", "unused", "front", "back",
+  "tolerance", "max-imbalance", "unused", "circuit", "front", "back",
 ]
 
 fn read_statements(text: Str) -> List<Statement> {
@@ -159,6 +159,14 @@ fn Statement.connection(self, layout: Grid, face: Face) -> Connection {
   Connection { face, fitting, stem: tubes[0], branches: copy tubes[1..], line: @line }
 }
 
+fn Statement.circuit(self, layout: Grid) -> List<Connection> {
+  if @values.size < 2 {
+    fail @error("a circuit has two or more tubes, as in 'circuit A1 A2'")
+  }
+
+  coil.circuit(@tubes(layout, @values), @line)
+}
+
 pub fn parse(text: Str) -> Coil {
   // `lines` doesn't end a line at a lone CR, but an editor does.
   plain = text.replace("\r\n", "\n").replace("\r", "\n")
@@ -169,6 +177,8 @@ pub fn parse(text: Str) -> Coil {
   for statement in statements {
     if Face.from_name(statement.keyword) is some(face) {
       connections.push(statement.connection(layout, face))
+    } else if statement.keyword == "circuit" {
+      connections.append(statement.circuit(layout))
     } else if statement.keyword == "unused" {
       unused.extend(statement.tubes(layout, statement.values))
     } else if statement.keyword == "stock" {

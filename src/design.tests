@@ -66,6 +66,27 @@ test "a bad connection is refused with its line" {
   expect complaint("bend A1 A2").ends_with("front, back, but found 'bend'")
 }
 
+test "a circuit line is short for an inlet, a bend between each two tubes and an outlet" {
+  sample = coil_of(2, 4, "back inlet A4; circuit A1 a2 B2 B1; back outlet B4")
+  expect sample.connections.map(c => "{c.line}: {c.face.name} {c.describe(sample.grid)}") == [
+    "1: back inlet A4",
+    "2: front inlet A1",
+    "2: back bend A1 A2",
+    "2: front bend A2 B2",
+    "2: back bend B2 B1",
+    "2: front outlet B1",
+    "3: back outlet B4",
+  ]
+}
+
+test "a bad circuit is refused with its line" {
+  expect complaint(";circuit {each("", "A1", "A1 # A2")}")
+    == "2: a circuit has two or more tubes, as in 'circuit A1 A2'"
+  expect complaint("circuit A1 A5") == "1: there's no tube 'A5': the grid runs from A1 to B4"
+  expect complaint("circuit A1 A2 B2 a1") == "1: A1 is named twice"
+  expect complaint("circuits A1 A2").ends_with("unused, circuit, front, back, but found 'circuits'")
+}
+
 test "a bad setting is refused" {
   expect complaint_about("rows 1") == "0: there's no 'diameter' line"
   expect complaint("rows 3") == "2: rows was already set on line 1"

@@ -335,3 +335,161 @@ test "a design that's refused gets no parts list" with scenarios {
     expect outcome.exit_code == 2 and outcome.stdout == "" and outcome.stderr.contains("line 7")
   })
 }
+
+test "a circuit may be written on one line" with scenarios {
+  lines: List<Str> = [
+    "rows 2; tubes-per-row 2; tube-pitch 25.4; row-pitch 22; diameter 9.52",
+    "stock 25.4; circuit A1 A2 B2 B1",
+  ]
+  expect_output("-", lines, 0, [
+    `Coil: 2 rows of 2 tubes, 0 unused`,
+    "",
+    `Circuit 1`,
+    `  front inlet > A1 A2 B2 B1 > front outlet (4 tubes)`,
+    "",
+    `Front face`,
+    `    1     2`,
+    `A   >     o`,
+    `           \`,
+    `            \`,
+    `B      <     o`,
+    `       1     2`,
+    "",
+    `Back face, as seen through the coil from the front`,
+    `    1     2`,
+    `A   o-----o`,
+    "",
+    "",
+    `B      o-----o`,
+    `       1     2`,
+    "",
+    `o tube   . unused   > inlet   < outlet   Y split or merge   [ ] faults`,
+    "",
+    `PASS`,
+  ])
+}
+
+test "a circuit line may come first, and mix with the long way" with scenarios {
+  lines: List<Str> = [
+    "circuit b1 b2 a3 a4  # swaps rows",
+    "rows 2; tubes-per-row 4; tube-pitch 25.4; row-pitch 22; diameter 9.52",
+    "stock 25.4 44; tall-stock 25.4 44",
+    "front inlet A1; back bend A1 A2; front bend A2 B3; back bend B3 B4; front outlet B4",
+  ]
+  expect_output("--parts -", lines, 0, [
+    `Parts`,
+    `  low 25.4 mm: 5`,
+    `  tall 44 mm: 1`,
+    "",
+    `Front face`,
+    `  low 25.4 mm: A3 B2`,
+    `  tall 44 mm: A2 B3`,
+    "",
+    `Back face`,
+    `  low 25.4 mm: A1 A2`,
+    `  low 25.4 mm: A3 A4`,
+    `  low 25.4 mm: B1 B2`,
+    `  low 25.4 mm: B3 B4`,
+  ])
+}
+
+test "a fault cites a circuit's line, and names a bend in the order of flow" with scenarios {
+  lines: List<Str> = [
+    "rows 2; tubes-per-row 4; tube-pitch 25.4; row-pitch 22; diameter 9.52",
+    "stock 25.4; circuit B4 B3 A2 A1; circuit B1 B2 A3 A4",
+  ]
+  expect_output("-", lines, 1, [
+    `Coil: 2 rows of 4 tubes, 0 unused`,
+    "",
+    `Circuit 1`,
+    `  front inlet > B4 B3 A2 A1 > front outlet (4 tubes)`,
+    `Circuit 2`,
+    `  front inlet > B1 B2 A3 A4 > front outlet (4 tubes)`,
+    "",
+    `Front face`,
+    `    1     2     3     4`,
+    `A   <     o[SX] o[X]  <`,
+    `            \--/`,
+    `              /\--`,
+    `B      >     o[X] \o[SX] >`,
+    `       1     2     3     4`,
+    "",
+    `Back face, as seen through the coil from the front`,
+    `    1     2     3     4`,
+    `A   o-----o     o-----o`,
+    "",
+    "",
+    `B      o-----o     o-----o`,
+    `       1     2     3     4`,
+    "",
+    `o tube   . unused   > inlet   < outlet   Y split or merge   [ ] faults`,
+    "",
+    `Faults`,
+    `  [S] no stocked size: front bend B3 A2 (line 7) spans 43.996 mm`,
+    `  [X] collision: front bend B3 A2 (line 7) runs into bend B2 A3 (line 8)`,
+    "",
+    `FAIL: 2 faults`,
+  ])
+}
+
+test "a tube in two circuit lines has crowded ends" with scenarios {
+  lines: List<Str> = [
+    "rows 1; tubes-per-row 4; tube-pitch 25.4; row-pitch 22; diameter 9.52",
+    "stock 25.4; circuit A1 A2; circuit A3 A2",
+  ]
+  expect_output("-", lines, 1, [
+    `Coil: 1 row of 4 tubes, 0 unused`,
+    "",
+    `Circuit 1`,
+    `  front inlet > A1 > into A2 (1 tube)`,
+    `  front inlet > A3 > into A2 (1 tube)`,
+    `  A2 > front outlet (1 tube)`,
+    "",
+    `Front face`,
+    `    1     2     3     4`,
+    `A   >     <[C]  >     o[F]`,
+    "",
+    `Back face, as seen through the coil from the front`,
+    `    1     2     3     4`,
+    `A   o-----o[C]--o     o[F]`,
+    "",
+    `o tube   . unused   > inlet   < outlet   Y split or merge   [ ] faults`,
+    "",
+    `Faults`,
+    `  [F] forgotten tube: A4 has no connections, and isn't listed as unused`,
+    `  [C] crowded end: front A2 has 2 connections (lines 7, 8)`,
+    `  [C] crowded end: back A2 has 2 connections (lines 7, 8)`,
+    "",
+    `FAIL: 3 faults`,
+  ])
+}
+
+test "a circuit line with an odd number of tubes fails, as its outlet is at the wrong end"
+    with scenarios {
+  with_tool(() => {
+    outcome = run_command("-", input: design_text(1, 3, "circuit A1 A2 A3"))
+    expect outcome.exit_code == 1
+      and outcome.stdout.lines().last_items(6) == [
+        "Faults",
+        "  [O] open end: back A3 has no connection",
+        "  [C] crowded end: front A3 has 2 connections (lines 1, 1)",
+        "  [D] dead end: no outlet can be reached from A1 A2 A3",
+        "",
+        "FAIL: 3 faults",
+      ]
+  })
+}
+
+test "a bad circuit line is refused with its number" with scenarios {
+  grid = "rows 2; tubes-per-row 2; tube-pitch 25.4; row-pitch 22; diameter 9.52"
+  (circuits, line) = each(
+    ("circuit A1 A2 B2 a1", 7),
+    ("circuit A1 A2; circuit B2 B3", 8),
+    ("circuit A1 A2 B2 B1;; circuit  # to do", 9),
+  )
+  with_tool(() => {
+    outcome = run_command("-", input: "{grid}; stock 25.4; {circuits};".replace(";", "\n"))
+    expect outcome.exit_code == 2 and outcome.stdout == ""
+    expect outcome.stderr.contains("line {line}:")
+  })
+}
