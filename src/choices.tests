@@ -42,7 +42,7 @@ fn settle(design: Coil, strips: [Strip]) -> Group {
     pairs.all(((a, b)) => measures.is_allowed(design.grid, tall, a, b))
   })
 
-  first = strips.filter(strip => strip.fitting is :bend).min_by(strip => strip.line)
+  first = strips.filter(strip => strip.fitting is :bend).min_by(strip => (strip.line, strip.step))
   best = working.min_by(tall => (tall.size, tall.any(strip => first == strip)))
   Group {
     strips: copy strips,

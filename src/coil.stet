@@ -32,7 +32,14 @@ pub type Fitting = inlet | outlet | bend | split | merge
 
 // A split leads from its stem to its branches, and a merge from its branches to its stem. A bend
 // works either way, and its second tube is its only branch. An inlet or an outlet has no branches.
-pub data Connection { face: Face, fitting: Fitting, stem: Tube, branches: List<Tube>, line: Int }
+pub data Connection {
+  face: Face,
+  fitting: Fitting,
+  stem: Tube,
+  branches: List<Tube>,
+  line: Int,
+  step: Int = 0,  // how many connections come before it on its line
+}
 
 pub fn Connection.tubes(self) -> List<Tube> { [@stem] + @branches }
 
@@ -55,24 +62,32 @@ pub fn circuit(tubes: [Tube], line: Int) -> List<Connection> {
 
   List.filled_by(tubes.size + 1, step => {
     if step == 0 {
-      Connection { face: :front, fitting: :inlet, stem: tubes[0], branches: [], line }
+      Connection { face: :front, fitting: :inlet, stem: tubes[0], branches: [], line, step }
     } else if step == tubes.size {
-      Connection { face: :front, fitting: :outlet, stem: tubes[step - 1], branches: [], line }
+      Connection { face: :front, fitting: :outlet, stem: tubes[step - 1], branches: [], line, step }
     } else {
       face: Face = if step % 2 == 1 { :back } else { :front }
-      Connection { face, fitting: :bend, stem: tubes[step - 1], branches: [tubes[step]], line }
+      Connection {
+        face,
+        fitting: :bend,
+        stem: tubes[step - 1],
+        branches: [tubes[step]],
+        line,
+        step,
+      }
     }
   })
 }
 
 // A part of a connection that takes up room on a face: a bend, one leg of a split or a merge, or
 // the stub of an inlet or an outlet, which stands straight out and so goes from its tube to itself.
-pub data Piece { face: Face, fitting: Fitting, from: Tube, to: Tube, line: Int }
+pub data Piece { face: Face, fitting: Fitting, from: Tube, to: Tube, line: Int, step: Int }
 
 pub spec fn is_piece_of(connection: Connection, piece: Piece) -> Bool {
   piece.face == connection.face
     and piece.fitting == connection.fitting
     and piece.line == connection.line
+    and piece.step == connection.step
     and piece.from == connection.stem
     and if connection.branches.is_empty() {
       piece.to == connection.stem
@@ -82,7 +97,7 @@ pub spec fn is_piece_of(connection: Connection, piece: Piece) -> Bool {
 }
 
 pub fn Connection.piece_to(self, tube: Tube) -> Piece {
-  Piece { face: @face, fitting: @fitting, from: @stem, to: tube, line: @line }
+  Piece { face: @face, fitting: @fitting, from: @stem, to: tube, line: @line, step: @step }
 }
 
 pub fn Connection.pieces(self) -> List<Piece> {

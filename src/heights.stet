@@ -176,8 +176,9 @@ fn find_plans(design: Coil, placed: [Footprint], width: Gap) -> Plans {
   plans
 }
 
-// Of a group's two plans, the one with the lower rank is taken.
-data Rank { tall_count: Size = 0, first_low_line: Int = Int.max_value() }
+// Of a group's two plans, the one with the lower rank is taken. `first_low` has the line and the
+// step of the plan's first-written low piece.
+data Rank { tall_count: Size = 0, first_low: (Int, Int) = (Int.max_value(), 0) }
 
 fn rank_plans(placed: [Footprint], roots: [Size]) -> List<Rank> {
   claim result.size == roots.size
@@ -186,18 +187,18 @@ fn rank_plans(placed: [Footprint], roots: [Size]) -> List<Rank> {
   for at, footprint in placed {
     ranks[roots[as_tall(at)]].tall_count += 1
     edit rank = ranks[roots[as_low(at)]]
-    rank.first_low_line = min(rank.first_low_line, footprint.piece.line)
+    rank.first_low = min(rank.first_low, (footprint.piece.line, footprint.piece.step))
   }
 
   ranks
 }
 
-// The roots only break a tie between bends on the same line, which a file can't have.
+// The roots only break a tie between bends with the same line and step, which a file can't have.
 fn is_taken(is_ruled_out: [Bool], ranks: [Rank], plan: Size, other: Size) -> Bool {
   claim result == beats(is_ruled_out, ranks, plan, other)
 
   (a, b) = (ranks[plan], ranks[other])
-  ranks_first = (a.tall_count, a.first_low_line, plan) < (b.tall_count, b.first_low_line, other)
+  ranks_first = (a.tall_count, a.first_low, plan) < (b.tall_count, b.first_low, other)
   not is_ruled_out[plan] and (is_ruled_out[other] or ranks_first)
 }
 

@@ -21,6 +21,18 @@ test "in a tie, the bend that's written first stays low" {
   expect tall_in("{bends}; stock 44; tall-stock 25.4 44") == [2]
 }
 
+fn tall_names(lines: Str) -> List<Text> {
+  sample = coil_of(2, 4, "{lines}; stock 44; tall-stock 25.4 44")
+  choose(sample).map(piece => sample.grid.names([piece.from, piece.to]))
+}
+
+test "a circuit's bends count as written at its line, in the order of flow" {
+  expect tall_names("circuit A1 B2 B1 A2") == ["B1 A2"]
+  expect tall_names("circuit A2 B1 B2 A1") == ["B2 A1"]
+  expect tall_names("circuit A4 A3 A2 B1; back bend A1 B2") == ["A1 B2"]
+  expect tall_names("back bend A1 B2; circuit A4 A3 A2 B1") == ["A2 B1"]
+}
+
 test "fewer tall bends count for more than the order" {
   bends = "back bend B1 B3; back bend A2 C2; back bend A3 C3"
   expect tall_in("{bends}; stock 44 50.8; tall-stock 44 50.8") == [1]

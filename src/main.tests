@@ -493,3 +493,37 @@ test "a bad circuit line is refused with its number" with scenarios {
     expect outcome.stderr.contains("line {line}:")
   })
 }
+
+test "in a tie between heights, the bend that comes earlier in a circuit line stays low"
+    with scenarios {
+  lines: List<Str> = [
+    "rows 2; tubes-per-row 8; tube-pitch 25.4; row-pitch 22; diameter 9.52",
+    "stock 25.4 44; tall-stock 25.4 44",
+    "circuit A1 A2 B3 B4 A4 A3 B2 B1; circuit B5 B6 A7 A8 B8 B7 A6 A5",
+  ]
+  expect_output("--parts -", lines, 0, [
+    `Parts`,
+    `  low 25.4 mm: 11`,
+    `  low 44 mm: 1`,
+    `  tall 25.4 mm: 1`,
+    `  tall 44 mm: 1`,
+    "",
+    `Front face`,
+    `  low 25.4 mm: A4 B4`,
+    `  low 25.4 mm: A7 B6`,
+    `  low 25.4 mm: A8 B8`,
+    `  low 44 mm: A2 B3`,
+    `  tall 25.4 mm: A3 B2`,
+    `  tall 44 mm: A6 B7`,
+    "",
+    `Back face`,
+    `  low 25.4 mm: A1 A2`,
+    `  low 25.4 mm: A3 A4`,
+    `  low 25.4 mm: A5 A6`,
+    `  low 25.4 mm: A7 A8`,
+    `  low 25.4 mm: B1 B2`,
+    `  low 25.4 mm: B3 B4`,
+    `  low 25.4 mm: B5 B6`,
+    `  low 25.4 mm: B7 B8`,
+  ])
+}

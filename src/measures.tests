@@ -36,7 +36,7 @@ pub fn widest_tube(layout: Grid) -> Int {
 }
 
 // What a bend or a leg covers. An inlet or an outlet goes from its tube to itself.
-pub data Strip { face: Face, fitting: Fitting, from: Int, to: Int, line: Int }
+pub data Strip { face: Face, fitting: Fitting, from: Int, to: Int, line: Int, step: Int }
 
 pub fn strip_of(piece: Piece) -> Strip {
   Strip {
@@ -45,6 +45,7 @@ pub fn strip_of(piece: Piece) -> Strip {
     from: piece.from,
     to: piece.to,
     line: piece.line,
+    step: piece.step,
   }
 }
 
@@ -58,6 +59,7 @@ pub fn strips(design: Coil) -> List<Strip> {
       from: stem,
       to: stem,
       line: connection.line,
+      step: connection.step,
     }
 
     if connection.fitting is :inlet | :outlet { found.push(stub) }

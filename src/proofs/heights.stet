@@ -356,8 +356,8 @@ spec fn beats(is_ruled_out: [Bool], ranks: [Rank], plan: Int, other: Int) -> Boo
   b = ranks.get(other) else return false
   ranks_first = if a.tall_count != b.tall_count {
     a.tall_count < b.tall_count
-  } else if a.first_low_line != b.first_low_line {
-    a.first_low_line < b.first_low_line
+  } else if a.first_low != b.first_low {
+    a.first_low < b.first_low
   } else {
     plan < other
   }
