@@ -1,6 +1,6 @@
 import random { Rng }
 import ./measures
-import ./random_designs { Written, join_lines, random_grid, scattered, write_out }
+import ./random_designs { Written, join_lines, random_grid, random_tubes, scattered, write_out }
 import ./samples { coil_of, design_text }
 
 fn complaint_about(text: Str) -> Text {
@@ -115,7 +115,9 @@ fn random_side(edit rng: Rng) -> Int { rng.between(1, [2, 5, 30, 1000][rng.below
 
 fn random_file(edit rng: Rng) -> Written {
   layout = random_grid(edit rng, random_side(edit rng), random_side(edit rng))
-  write_out(edit rng, scattered(edit rng, layout, rng.below(20)))
+  circuits = List.filled_by(rng.below(4), _ => random_tubes(edit rng, layout, rng.between(2, 9)))
+  sample = scattered(edit rng, layout, rng.below(20))
+  write_out(edit rng, sample, circuits.filter(tubes => tubes.size >= 2))
 }
 
 test "every line reaches the checks as it was written" (seed: u64) {

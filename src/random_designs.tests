@@ -31,7 +31,7 @@ pub fn random_grid(edit rng: Rng, rows: Int, tubes_per_row: Int) -> Grid {
 }
 
 // Up to `count` different tubes.
-fn random_tubes(edit rng: Rng, layout: Grid, count: Int) -> List<Tube> {
+pub fn random_tubes(edit rng: Rng, layout: Grid, count: Int) -> List<Tube> {
   Set.of(List.filled_by(count, _ => Tube(rng.below(layout.rows * layout.tubes_per_row)))).keys()
 }
 
@@ -182,14 +182,42 @@ pub fn join_lines(edit rng: Rng, lines: [Text]) -> Text {
   text
 }
 
+// What a circuit line is short for. It follows the flow, which changes face in each tube.
+pub fn long_way(tubes: [Tube]) -> List<Connection> {
+  inlet = Connection { face: :front, fitting: :inlet, stem: tubes[0], branches: [], line: 1 }
+  var connections: List<Connection> = [inlet], face = Face.front, last = tubes[0]
+  for tube in tubes[1..] {
+    face = if face is :front { :back } else { :front }
+    connections.push(Connection { face, fitting: :bend, stem: last, branches: [tube], line: 1 })
+    last = tube
+  }
+
+  connections + [Connection { ..inlet, fitting: :outlet, stem: last }]
+}
+
+// Gives each connection a line of its own, in order from line 1.
+pub fn write_in_order(edit rng: Rng, design: Coil) -> Text {
+  var lines = List<Text>()
+  for connection in design.connections {
+    lines.push(write_connection(edit rng, design.grid, connection))
+  }
+
+  (lines + write_settings(edit rng, design)).join("\n")
+}
+
 // `design` is what the text says. Its connections are in the order of their lines, and know them.
 pub data Written { text: Text, design: Coil }
 
-pub fn write_out(edit rng: Rng, design: Coil) -> Written {
-  var statements = List<(Text, Connection?)>()
-  for setting in write_settings(edit rng, design) { statements.push((setting, none)) }
+// Each of the circuits is added to the design, on one line.
+pub fn write_out(edit rng: Rng, design: Coil, circuits: [List<Tube>] = []) -> Written {
+  var statements = List<(Text, List<Connection>)>()
+  for setting in write_settings(edit rng, design) { statements.push((setting, [])) }
   for connection in design.connections {
-    statements.push((write_connection(edit rng, design.grid, connection), connection))
+    statements.push((write_connection(edit rng, design.grid, connection), [connection]))
+  }
+
+  for tubes in circuits {
+    statements.push(("circuit {write_tubes(edit rng, design.grid, tubes)}", long_way(tubes)))
   }
 
   rng.shuffle(edit statements)
@@ -201,8 +229,8 @@ pub fn write_out(edit rng: Rng, design: Coil) -> Written {
 
     spaced = words.replace(" ", [" ", "\t", "  "][rng.below(3)])
     lines.push(["", " "][rng.below(2)] + spaced + ["", "", " ", "#A1", " # a # b"][rng.below(5)])
-    if meaning is some(connection) {
-      connections.push(Connection { ..connection, line: lines.size })
+    for step, connection in meaning {
+      connections.push(Connection { ..connection, line: lines.size, step })
     }
   }
 

@@ -27,6 +27,11 @@ awk '
 grep -q 'front outlet (1,000,000 tubes)$' out
 [ "$(tail -n 1 out)" = PASS ]
 
+# The same circuit on one line gets the same report.
+{ cat grid; awk '$2 == "inlet" { printf "circuit %s", $3 } $2 == "bend" { printf " %s", $4 }' winding.coil; } > line.coil
+"$PROGRAM" line.coil > line.out
+cmp out line.out
+
 # With no connections, every tube is forgotten.
 code=0
 "$PROGRAM" grid > out || code=$?
