@@ -1,7 +1,7 @@
 // Runs every check on a coil.
 
 import ./balance
-import ./coil { Coil, Face, Piece }
+import ./coil { Circuit, Coil, Face, Piece }
 import ./collisions
 import ./ends
 import ./faults { Fault }
@@ -52,6 +52,12 @@ pub fn examine(design: Coil) -> Findings {
     flow.never_repeats_a_tube(design) and flow.goes_one_way(design)
   }
 
+  claim every circuit: Circuit {
+    if result.passes() and coil.has_circuit(design.connections, circuit.tubes) {
+      flow.keeps_order(design, circuit.tubes)
+    }
+  }
+
   claim if result.passes() { balance.has_even_paths(design) }
 
   traced = flow.follow(design)
@@ -66,6 +72,14 @@ pub fn examine(design: Coil) -> Findings {
     flow.never_repeats_a_tube(design) and flow.goes_one_way(design)
   } by {
     flow.unopposed_flow_goes_one_way(design, traced)
+  }
+
+  prove every circuit: Circuit {
+    if found.is_empty() and coil.has_circuit(design.connections, circuit.tubes) {
+      flow.keeps_order(design, circuit.tubes)
+    }
+  } by {
+    flow.circuit_keeps_order(design, circuit.tubes)
   }
 
   prove every face: Face {

@@ -55,10 +55,48 @@ pub fn Connection.describe(self, grid: Grid) -> Text {
   }
 }
 
+// Lets a claim speak of every circuit line, however long.
+pub spec data Circuit { tubes: List<Tube> }
+
+// The face where flow enters a circuit's tube, by the tube's place in the line.
+pub spec fn entry_face(at: Int) -> Face {
+  if at % 2 == 0 { :front } else { :back }
+}
+
+// Whether this is the circuit's connection that comes after `step` of its tubes.
+pub spec fn is_step_of(connection: Connection, tubes: [Tube], step: Int) -> Bool {
+  if not (0 <= step <= tubes.size and tubes.size >= 2) { return false }
+  if step == 0 {
+    connection.face is :front and connection.fitting is :inlet and connection.stem == tubes[0]
+  } else if step == tubes.size {
+    connection.face is :front
+      and connection.fitting is :outlet
+      and connection.stem == tubes[step - 1]
+  } else {
+    connection.face == entry_face(step)
+      and connection.fitting is :bend
+      and connection.stem == tubes[step - 1]
+      and connection.branches == [tubes[step]]
+  }
+}
+
+// Whether the connections include all that a circuit line with these tubes is short for.
+pub spec fn has_circuit(connections: [Connection], tubes: [Tube]) -> Bool {
+  every step in 0..tubes.size + 1 {
+    any connection in connections { is_step_of(connection, tubes, step) }
+  }
+}
+
 // The connections that a circuit line is short for, in the order of flow. The headers are at the
 // front, so an odd number of tubes puts the outlet at the wrong end, which the checks then find.
 pub fn circuit(tubes: [Tube], line: Int) -> List<Connection> {
   require tubes.size >= 2
+  claim result.size == tubes.size + 1 and has_circuit(result, tubes)
+  claim every step in 0..result.size {
+    is_step_of(result[step], tubes, step)
+      and result[step].line == line
+      and result[step].step == step
+  }
 
   List.filled_by(tubes.size + 1, step => {
     if step == 0 {

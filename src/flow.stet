@@ -4,7 +4,7 @@
 // enters. Bends don't say which way they're used, so each tube has two possible passes, and the
 // inlets decide which one happens.
 
-part proofs/flow, proofs/one_way
+part proofs/flow, proofs/one_way, proofs/order
 
 import graph { Graph }
 import ./coil { Coil, Connection, End, Face }
@@ -110,6 +110,23 @@ pub spec fn never_repeats_a_tube(design: Coil) -> Bool {
   every way: Walk {
     if is_way(design, way.nodes) { way.nodes.all_distinct(pass => tube_of(pass)) }
   }
+}
+
+spec fn visits(passes: [Int], tubes: [Tube]) -> Bool {
+  passes.size == tubes.size and every at in 0..tubes.size { tube_of(passes[at]) == tubes[at] }
+}
+
+// Whether a path goes through just these tubes in this order, and no other path has any of them.
+pub spec fn keeps_order(design: Coil, tubes: [Tube]) -> Bool {
+  opaque
+  (any path: Walk { is_path(design, path.nodes) and visits(path.nodes, tubes) })
+    and every path: Walk {
+      every pass in path.nodes {
+        every tube in tubes {
+          if is_path(design, path.nodes) and tube_of(pass) == tube { visits(path.nodes, tubes) }
+        }
+      }
+    }
 }
 
 fn links_of(connection: Connection) -> List<Edge> {
