@@ -168,6 +168,11 @@ fn Statement.circuit(self, layout: Grid) -> List<Connection> {
 }
 
 pub fn parse(text: Str) -> Coil {
+  // The coil keeps all the connections of each circuit that was read.
+  claim if succeeds {
+    every coil.circuit(tubes, _) returned _ { coil.has_circuit(result.connections, tubes) }
+  }
+
   // `lines` doesn't end a line at a lone CR, but an editor does.
   plain = text.replace("\r\n", "\n").replace("\r", "\n")
   statements = read_statements(plain)
