@@ -39,9 +39,6 @@ proof fn has_even_size(design: Coil, tubes: [Tube]) {
   require is_wired_with(design, tubes)
   claim tubes.size >= 2 and tubes.size % 2 == 0
 
-  prove any connection in design.connections { coil.is_step_of(connection, tubes, 0) }
-  prove any connection in design.connections { coil.is_step_of(connection, tubes, tubes.size - 1) }
-
   end_belongs_to_step(design, tubes, tubes.size, tubes[tubes.size - 1], :front)
 }
 
@@ -51,8 +48,6 @@ proof fn has_one_way_in(design: Coil, tubes: [Tube], at: Int) {
   claim every before: Int {
     is_linked(design, before, pass_at(tubes, at)) == (at > 0 and before == pass_at(tubes, at - 1))
   }
-
-  prove any connection in design.connections { coil.is_step_of(connection, tubes, at) }
 
   end_belongs_to_step(design, tubes, at, tubes[at], coil.entry_face(at))
 }
@@ -67,7 +62,6 @@ proof fn has_one_way_out(design: Coil, tubes: [Tube], at: Int) {
   }
 
   has_even_size(design, tubes)
-  prove any connection in design.connections { coil.is_step_of(connection, tubes, at + 1) }
   end_belongs_to_step(design, tubes, at + 1, tubes[at], coil.entry_face(at + 1))
 }
 
@@ -88,10 +82,7 @@ proof fn goes_on_alike(design: Coil, tubes: [Tube], passes: [Int], at: Int) {
   decreases passes.size - at
 
   has_one_way_out(design, tubes, at)
-  if at < passes.size - 1 {
-    prove is_linked(design, passes[at], passes[at + 1])
-    goes_on_alike(design, tubes, passes, at + 1)
-  }
+  if at < passes.size - 1 { goes_on_alike(design, tubes, passes, at + 1) }
 }
 
 pub proof fn circuit_keeps_order(design: Coil, tubes: [Tube]) {
@@ -100,13 +91,17 @@ pub proof fn circuit_keeps_order(design: Coil, tubes: [Tube]) {
 
   has_even_size(design, tubes)
   spec own = Walk { nodes: range_list(0, tubes.size).map(at => pass_at(tubes, at)) }
-  prove every at in 1..tubes.size { is_linked(design, own.nodes[at - 1], own.nodes[at]) } by {
-    has_one_way_in(design, tubes, at)
+
+  // The circuit's own passes make a path, from its inlet through its bends to its outlet.
+  prove is_path(design, own.nodes) and visits(own.nodes, tubes) by {
+    prove every at in 1..tubes.size { is_linked(design, own.nodes[at - 1], own.nodes[at]) } by {
+      has_one_way_in(design, tubes, at)
+    }
+
+    has_one_way_in(design, tubes, 0)
+    has_one_way_out(design, tubes, tubes.size - 1)
   }
 
-  has_one_way_in(design, tubes, 0)
-  has_one_way_out(design, tubes, tubes.size - 1)
-  prove is_path(design, own.nodes) and visits(own.nodes, tubes)
   prove every path: Walk {
     every i in 0..path.nodes.size {
       every at in 0..tubes.size {
