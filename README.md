@@ -57,6 +57,23 @@ Rows are lettered from A, and the tubes in each are numbered from 1. Lines may c
 | `FACE bend TUBE TUBE` | A U-bend. The order of its tubes doesn't matter. |
 | `FACE split TUBE to TUBE TUBE ...` | Flow leaves one tube, and enters two or more. |
 | `FACE merge TUBE TUBE ... to TUBE` | Flow leaves two or more tubes, and enters one. |
+| `circuit TUBE TUBE ...` | A whole circuit of two or more tubes, in the order of flow. May be repeated. |
+
+A circuit line gives an inlet at the front of its first tube, a bend from each tube to the next, and
+an outlet at the front of its last. So `circuit A1 A2 B2 B1` is short for:
+
+```
+front inlet A1
+back bend A1 A2
+front bend A2 B2
+back bend B2 B1
+front outlet B1
+```
+
+These count as written at the circuit's line, in that order, and a fault cites that line. Circuit
+lines may be mixed with the others, but a circuit with a split, a merge or a header at the back has to
+be written the long way. An odd number of tubes never passes, since the flow then leaves the last one
+at the back: it's reported as crowded at the front, and open at the back.
 
 ## Low and tall bends
 
@@ -153,6 +170,8 @@ These are proved of every design, once it has been read. If the coil passes:
 - Each used tube lies on a path from an inlet to an outlet, along which the flow always leaves a tube
   on the opposite face.
 - Flow from an inlet never comes back to a tube, and goes only one way in each.
+- A path goes through a circuit line's tubes in just the order that it lists them, and no other path
+  has any of them. Finding those lines in the text, and their tubes by name, is only tested.
 - A stocked size of its height spans each bend and each leg, within the tolerance, with no rounding.
   Only bends are tall.
 - On each face and at each height, the center lines of two connections are at least a diameter apart
@@ -170,12 +189,14 @@ Parts are proved to be listed only for a coil that passed, with the heights that
 bend and leg gets a part of its kind, with the nearest size that spans it, and there are no other
 parts. Sorting, counting and printing them are only tested.
 
-The proofs start from what the reader returns, and stop at whether there are any faults and at the
-parts before they're printed. The rest is only tested, by examples and on random designs:
+The proofs start from what the reader returns, or from a circuit line's list of tubes. They stop at
+whether there are any faults, and at the parts before they're printed. The rest is only tested, by
+examples and on random designs:
 
 | Job | What it's compared with |
 |-|-|
 | Reading a design | The design that the text was written from. A stray word has to be refused at its line. |
+| The report and the parts list for circuit lines | Those for the same coil written the long way, with its cited lines renumbered. |
 | Passing a sound coil | Coils that are grown to keep every rule, sizes and collisions included, with crossings and without. |
 | The fewest tall bends, ties, and a group with no choice | A model that tries every choice of heights. |
 | The printed parts list, its order and its counts | The design, by reading the list back and fitting the coil from it. |
@@ -193,7 +214,8 @@ of lengths rely on: that a loop is found whenever the flow can't be put in order
 meet no further from the outlets than they begin. If one of those checks failed, the program would
 stop with exit code 101, and pass nothing.
 
-A sound coil of a million tubes takes a few seconds, even with crossings all over it. Two things take
-time that grows with the square of their size. One is a tangle of long bends that overlap, where
-100,000 take about ten seconds, or twice that if there's tall stock. The other is a mesh of unequal
-branches that keep splitting and merging with their neighbors, where 10,000 tubes take about a second.
+A sound coil of a million tubes takes a few seconds, even on one circuit line or with crossings all
+over it. Two things take time that grows with the square of their size. One is a tangle of long bends
+that overlap, where 100,000 take about ten seconds, or twice that if there's tall stock. The other is
+a mesh of unequal branches that keep splitting and merging with their neighbors, where 10,000 tubes
+take about a second.
