@@ -38,7 +38,7 @@ pub data Connection {
   stem: Tube,
   branches: List<Tube>,
   line: Int,
-  step: Int = 0,  // how many connections come before it on its line
+  step: u32 = 0,  // how many connections come before it on its line; narrow, to keep a Piece small
 }
 
 pub fn Connection.tubes(self) -> List<Tube> { [@stem] + @branches }
@@ -98,28 +98,22 @@ pub fn circuit(tubes: [Tube], line: Int) -> List<Connection> {
       and result[step].step == step
   }
 
-  List.filled_by(tubes.size + 1, step => {
-    if step == 0 {
+  List.filled_by(tubes.size + 1, at => {
+    step = u32(at)
+    if at == 0 {
       Connection { face: :front, fitting: :inlet, stem: tubes[0], branches: [], line, step }
-    } else if step == tubes.size {
-      Connection { face: :front, fitting: :outlet, stem: tubes[step - 1], branches: [], line, step }
+    } else if at == tubes.size {
+      Connection { face: :front, fitting: :outlet, stem: tubes[at - 1], branches: [], line, step }
     } else {
-      face: Face = if step % 2 == 1 { :back } else { :front }
-      Connection {
-        face,
-        fitting: :bend,
-        stem: tubes[step - 1],
-        branches: [tubes[step]],
-        line,
-        step,
-      }
+      face: Face = if at % 2 == 1 { :back } else { :front }
+      Connection { face, fitting: :bend, stem: tubes[at - 1], branches: [tubes[at]], line, step }
     }
   })
 }
 
 // A part of a connection that takes up room on a face: a bend, one leg of a split or a merge, or
 // the stub of an inlet or an outlet, which stands straight out and so goes from its tube to itself.
-pub data Piece { face: Face, fitting: Fitting, from: Tube, to: Tube, line: Int, step: Int }
+pub data Piece { face: Face, fitting: Fitting, from: Tube, to: Tube, line: Int, step: u32 }
 
 pub spec fn is_piece_of(connection: Connection, piece: Piece) -> Bool {
   piece.face == connection.face

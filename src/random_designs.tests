@@ -230,7 +230,7 @@ pub fn write_out(edit rng: Rng, design: Coil, circuits: [List<Tube>] = []) -> Wr
     spaced = words.replace(" ", [" ", "\t", "  "][rng.below(3)])
     lines.push(["", " "][rng.below(2)] + spaced + ["", "", " ", "#A1", " # a # b"][rng.below(5)])
     for step, connection in meaning {
-      connections.push(Connection { ..connection, line: lines.size, step })
+      connections.push(Connection { ..connection, line: lines.size, step: u32(step) })
     }
   }
 
