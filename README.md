@@ -164,34 +164,36 @@ exact distance, and in a tie the smaller. Lines are sorted by kind, then by size
 
 ## What's proved, and what's tested
 
-These are proved of every design, once it has been read. If the coil passes:
+The proofs start once a design has been read, and stop before anything is printed. Reading the text,
+circuit lines included, and printing the report and the parts list are only tested.
+
+If a coil passes, these are proved:
 
 - Each used tube has exactly one connection at each end, and each unused tube has none.
 - Each used tube lies on a path from an inlet to an outlet, along which the flow always leaves a tube
   on the opposite face.
 - Flow from an inlet never comes back to a tube, and goes only one way in each.
 - A path goes through a circuit line's tubes in just the order that it lists them, and no other path
-  has any of them. Finding those lines in the text, and their tubes by name, is only tested.
+  has any of them.
 - A stocked size of its height spans each bend and each leg, within the tolerance, with no rounding.
   Only bends are tall.
 - On each face and at each height, the center lines of two connections are at least a diameter apart
   at every point. A tall bend also fills the low height at its two tubes, and an inlet or an outlet
-  fills both. Nor does a leg come closer than that to the tube where another leg of its fitting ends.
+  fills both.
+- Legs of one split or merge may overlap, but each keeps a diameter from the others' branch tubes.
 - No path from an inlet to an outlet has more tubes than another by more than `max-imbalance`. The
   stricter rule for branches, from where they part to where they meet again, is only tested.
 
-The checks of the ends, the sizes and the collisions are also proved to find nothing in a coil that
-keeps their rules. In any coil, the check of collisions names nothing in a group that some choice of
-heights works for. That the checks of flow and of lengths pass a sound coil is only tested. When a
-design is checked, the exit code is proved to be 0 only if the coil passes.
+These are proved too:
 
-Parts are proved to be listed only for a coil that passed, with the heights that it passed with. Each
-bend and leg gets a part of its kind, with the nearest size that spans it, and there are no other
-parts. Sorting, counting and printing them are only tested.
+- When a design is checked, the exit code is 0 only if the coil passes.
+- The checks of ends and of sizes find nothing in a coil that keeps their rules. The check of
+  collisions finds nothing in a group if some choice of heights would allow all of its overlaps.
+- Parts are listed only for a coil that passed, with the heights that it passed with. Each bend and
+  leg gets one part of its kind, in the nearest size that spans it, and there are no other parts.
 
-The proofs start from what the reader returns, or from a circuit line's list of tubes. They stop at
-whether there are any faults, and at the parts before they're printed. The rest is only tested, by
-examples and on random designs:
+It isn't proved that every sound coil passes, that the faults of a failing coil are the right ones, or
+that the fewest bends are tall. Those, and the rest, are tested by examples and on random designs:
 
 | Job | What it's compared with |
 |-|-|
@@ -208,11 +210,10 @@ examples and on random designs:
 
 The wording of messages, and the lines that are drawn for bends, are tested by examples alone.
 
-The proofs cover the runs that finish. Indexes and arithmetic are checked at run time wherever they
-aren't proved safe. So are some answers of the graph library, which the proofs of recirculation and
-of lengths rely on: that a loop is found whenever the flow can't be put in order, and that branches
-meet no further from the outlets than they begin. If one of those checks failed, the program would
-stop with exit code 101, and pass nothing.
+The proofs cover the runs that finish. A few things are checked on every run instead: any index or
+arithmetic that isn't proved safe, and two answers from the graph library, about where the flow loops
+and where branches meet. If one of those checks failed, the program would stop with exit code 101, and
+pass nothing.
 
 A sound coil of a million tubes takes a few seconds, even on one circuit line or with crossings all
 over it. Two things take time that grows with the square of their size. One is a tangle of long bends
