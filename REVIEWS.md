@@ -48,3 +48,31 @@ for r in range(1000):
 
 I also tried a bend over an unused tube, a very narrow split, and several short circuits of which only
 one is named. They do as NOTES.md says, and the owner settled them in the ticket on tall bends.
+
+## 2027-01-09, a second look, at 204af2d
+I found no new bug. The code hasn't changed since the review above, so its bug and its gaps still stand.
+
+### What I tried
+- 20,000 random networks of splits and merges against a separate model, nearly half with wiring
+  mistakes, on grids of up to 55 rows and many bands. This time I compared what's printed: the exact
+  text of each F, O, C, U, L, R, W, D, N and E fault, the place, branches and lengths of each imbalance,
+  and each tube's symbol, mark and ruler on both drawings. They all agreed. Sizes, heights and which
+  bends collide weren't modeled again.
+- Both examples cut short at every byte. Only the whole condenser passes, with or without its last LF.
+- A bend or a circuit given twice, broken UTF-8 at the end of a comment, Unicode line ends, and the
+  largest limit and tolerance.
+- Odd file names, `..` through a link, a folder, non-blocking pipes, and closed or full streams. A
+  release build gave the same answers as `stet build` on seven command lines.
+- About twenty layouts on the largest grid, among them a sealed loop, a recirculation, opposed inlets,
+  shuffled lines, a circuit given twice, a million circuits, half a million merges in a chain, 1,940
+  sizes in stock, and bends from corner to corner at the largest pitches. None took over 16 s.
+
+### For the owner to decide
+1. **A bend that's written twice is listed as a split.** With `circuit A1 A2` and `back bend A1 A2`, the
+   list of circuits says "A1 > splits to A2 A2", though the design has no split. A circuit line that's
+   pasted twice gets that at every bend. The verdict and the C faults are right, and NOTES.md says that
+   flow follows every connection as it's written, so I don't count it as a bug. But it's an easy slip
+   when moving a design to circuit lines. Should the list name such a tube just once?
+2. **Two unlikely inputs are slower than README.md suggests.** A sound million-tube coil of 0.5 mm tubes,
+   with parallel bends that each span 30 pitches, passes in 16 s. One bend line repeated 100,000 times
+   fails in 49 s. Both were timed beside other runs, and I doubt that a designer would have either.
