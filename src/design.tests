@@ -87,6 +87,11 @@ test "a bad circuit is refused with its line" {
   expect complaint("circuits A1 A2").ends_with("unused, circuit, front, back, but found 'circuits'")
 }
 
+test "an odd circuit with another mistake is refused for that one" {
+  expect complaint("circuit A1 A2 A1") == "1: A1 is named twice"
+  expect complaint("circuit A1 A5 A2") == "1: there's no tube 'A5': the grid runs from A1 to B4"
+}
+
 test "a bad setting is refused" {
   expect complaint_about("rows 1") == "0: there's no 'diameter' line"
   expect complaint("rows 3") == "2: rows was already set on line 1"

@@ -464,20 +464,49 @@ test "a tube in two circuit lines has crowded ends" with scenarios {
   ])
 }
 
-test "a circuit line with an odd number of tubes fails, as its outlet is at the wrong end"
-    with scenarios {
+test "a circuit line with an odd number of tubes is refused" with scenarios {
+  grid = "rows 2; tubes-per-row 4; tube-pitch 25.4; row-pitch 22; diameter 9.52"
+  (args, circuits, message) = each(
+    (
+      "-",
+      "circuit A1 A2 A3; unused B1 B2 B3",
+      "line 7: this circuit has 3 tubes, but needs an even number: the flow would leave A3 at the back",
+    ),
+    (
+      "--parts -",
+      "circuit A1 B1; circuit a2 a3 a4 b4 b3  # B2 was dropped",
+      "line 8: this circuit has 5 tubes, but needs an even number: the flow would leave B3 at the back",
+    ),
+  )
   with_tool(() => {
-    outcome = run_command("-", input: design_text(1, 3, "circuit A1 A2 A3"))
-    expect outcome.exit_code == 1
-      and outcome.stdout.lines().last_items(6) == [
-        "Faults",
-        "  [O] open end: back A3 has no connection",
-        "  [C] crowded end: front A3 has 2 connections (lines 1, 1)",
-        "  [D] dead end: no outlet can be reached from A1 A2 A3",
-        "",
-        "FAIL: 3 faults",
-      ]
+    expect run_command(args, input: "{grid}; stock 25.4; {circuits}".replace(";", "\n"))
+      == CommandResult { exit_code: 2, stderr: "coilcheck: -: {message}\n" }
   })
+}
+
+test "an odd circuit passes the long way, with its outlet at the back" with scenarios {
+  lines: List<Str> = [
+    "rows 1; tubes-per-row 3; tube-pitch 25.4; row-pitch 22; diameter 9.52",
+    "stock 25.4; front inlet A1; back bend A1 A2; front bend A2 A3; back outlet A3",
+  ]
+  expect_output("-", lines, 0, [
+    `Coil: 1 row of 3 tubes, 0 unused`,
+    "",
+    `Circuit 1`,
+    `  front inlet > A1 A2 A3 > back outlet (3 tubes)`,
+    "",
+    `Front face`,
+    `    1     2     3`,
+    `A   >     o-----o`,
+    "",
+    `Back face, as seen through the coil from the front`,
+    `    1     2     3`,
+    `A   o-----o     <`,
+    "",
+    `o tube   . unused   > inlet   < outlet   Y split or merge   [ ] faults`,
+    "",
+    `PASS`,
+  ])
 }
 
 test "a bad circuit line is refused with its number" with scenarios {
