@@ -98,6 +98,9 @@ pub fn circuit(tubes: [Tube], line: Int) -> List<Connection> {
       and result[step].step == step
   }
 
+  // The outlet is where the flow leaves the last tube, so a line is never at odds with itself.
+  claim result[tubes.size].face != entry_face(tubes.size - 1)
+
   List.filled_by(tubes.size + 1, at => {
     step = u32(at)
     if at == 0 {
