@@ -1,10 +1,7 @@
 # Notes
 
 ## Open questions about the spec
-- Should a circuit line with an odd number of tubes be refused, or get its outlet at the back? Its flow
-  leaves the last tube at the back (rule 3), but the ticket puts the outlet at the front, and doesn't
-  list it among the refusals. For now it's read as the ticket says, so the coil fails as it would the
-  long way: that tube is crowded at the front, and open at the back.
+None.
 
 ## Rules that must always hold
 1. A coil never passes unless every used tube has exactly one connection at each end.
@@ -46,7 +43,7 @@
   Its counts are plain digits, with no commas.
 - A circuit line's connections count as written at that line, in the order of flow. So in a tie between
   heights, the bend that comes earlier in the line stays low.
-- A fault at an end cites a line for each connection there, so it may cite a circuit line twice.
+- A fault at an end cites a line for each connection there.
 - Every tube that isn't listed as `unused` is a used tube.
 - Branches are measured from where they part to where they meet again, or to their outlets. Those
   that merge are measured back to where they parted, or to their inlets.
@@ -59,8 +56,9 @@
 - A bend is as wide as a tube. It may touch another connection.
 - Every bend that collides is named, but a pair is left out if both of its bends have been named.
 - A design is refused if it names a tube that isn't in the grid, names one twice in a line, has a
-  circuit line with fewer than two tubes, repeats a setting, or has tubes so fat that they overlap.
-  Only one mistake is given, not always the earliest.
+  circuit line with no tubes or an odd number, repeats a setting, or has tubes so fat that they
+  overlap. Only one mistake is given, not always the earliest. A line is only called odd if nothing
+  else is wrong with it, and it has more than one tube.
 - A tube that's in two circuit lines isn't refused. It has crowded ends.
 - A length may also be written with a plus sign or an exponent, as in `+2.54e1`.
 - A line ends with LF, CR LF or CR, and one file may mix them.

@@ -57,7 +57,7 @@ Rows are lettered from A, and the tubes in each are numbered from 1. Lines may c
 | `FACE bend TUBE TUBE` | A U-bend. The order of its tubes doesn't matter. |
 | `FACE split TUBE to TUBE TUBE ...` | Flow leaves one tube, and enters two or more. |
 | `FACE merge TUBE TUBE ... to TUBE` | Flow leaves two or more tubes, and enters one. |
-| `circuit TUBE TUBE ...` | A whole circuit of two or more tubes, in the order of flow. May be repeated. |
+| `circuit TUBE TUBE ...` | A whole circuit of an even number of tubes, in the order of flow. May be repeated. |
 
 A circuit line gives an inlet at the front of its first tube, a bend from each tube to the next, and
 an outlet at the front of its last. So `circuit A1 A2 B2 B1` is short for:
@@ -72,8 +72,8 @@ front outlet B1
 
 These count as written at the circuit's line, in that order, and a fault cites that line. Circuit
 lines may be mixed with the others, but a circuit with a split, a merge or a header at the back has to
-be written the long way. An odd number of tubes never passes, since the flow then leaves the last one
-at the back: it's reported as crowded at the front, and open at the back.
+be written the long way. A line with an odd number of tubes is refused, since the flow would leave the
+last one at the back.
 
 ## Low and tall bends
 

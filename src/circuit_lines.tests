@@ -14,8 +14,8 @@ import ./report
 // `circuits` has the tubes of each circuit line.
 data Sample { written: Written, circuits: List<List<Tube>> }
 
-// Its circuits wander at random, so their bends often cross. Some are written the long way, and a
-// few have an odd number of tubes, or run into another connection.
+// Its circuits wander at random, so their bends often cross. Some are written the long way, as
+// the few with an odd number of tubes have to be. A few run into another connection.
 fn random_sample(edit rng: Rng) -> Sample {
   wide = random_grid(edit rng, rng.between(2, 5), rng.between(3, 7))
   layout = Grid { ..wide, diameter: max(wide.diameter / [4, 50][rng.below(2)], 1) }
@@ -39,7 +39,11 @@ fn random_sample(edit rng: Rng) -> Sample {
       if rng.chance(0.95) { base.tall_stock.push(size) }
     }
 
-    if rng.chance(0.2) { base.connections.append(long_way(tubes)) } else { circuits.push(tubes) }
+    if rng.chance(0.2) or tubes.size % 2 == 1 {
+      base.connections.append(long_way(tubes))
+    } else {
+      circuits.push(tubes)
+    }
   }
 
   sample = Coil { ..base, unused: Set.of(free), tolerance: 100 }

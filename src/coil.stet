@@ -87,10 +87,10 @@ pub spec fn has_circuit(connections: [Connection], tubes: [Tube]) -> Bool {
   }
 }
 
-// The connections that a circuit line is short for, in the order of flow. The headers are at the
-// front, so an odd number of tubes puts the outlet at the wrong end, which the checks then find.
+// The connections that a circuit line is short for, in the order of flow.
 pub fn circuit(tubes: [Tube], line: Int) -> List<Connection> {
   require tubes.size >= 2
+  proved require tubes.size % 2 == 0
   claim result.size == tubes.size + 1 and has_circuit(result, tubes)
   claim every step in 0..result.size {
     is_step_of(result[step], tubes, step)

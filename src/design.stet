@@ -164,7 +164,13 @@ fn Statement.circuit(self, layout: Grid) -> List<Connection> {
     fail @error("a circuit has two or more tubes, as in 'circuit A1 A2'")
   }
 
-  coil.circuit(@tubes(layout, @values), @line)
+  tubes = @tubes(layout, @values)
+  if tubes.size % 2 == 1 {
+    reason = "the flow would leave {layout.name(tubes[tubes.size - 1])} at the back"
+    fail @error("this circuit has {tubes.size} tubes, but needs an even number: {reason}")
+  }
+
+  coil.circuit(tubes, @line)
 }
 
 pub fn parse(text: Str) -> Coil {

@@ -1,6 +1,8 @@
 import random { Rng }
 import ./measures
-import ./random_designs { Written, join_lines, random_grid, random_tubes, scattered, write_out }
+import ./random_designs {
+  Written, join_lines, random_grid, random_tubes, scattered, tube_name, write_out,
+}
 import ./samples { coil_of, design_text }
 
 fn complaint_about(text: Str) -> Text {
@@ -120,9 +122,21 @@ fn random_side(edit rng: Rng) -> Int { rng.between(1, [2, 5, 30, 1000][rng.below
 
 fn random_file(edit rng: Rng) -> Written {
   layout = random_grid(edit rng, random_side(edit rng), random_side(edit rng))
-  circuits = List.filled_by(rng.below(4), _ => random_tubes(edit rng, layout, rng.between(2, 9)))
+  circuits = List.filled_by(rng.below(7), _ => random_tubes(edit rng, layout, rng.between(2, 9)))
   sample = scattered(edit rng, layout, rng.below(20))
-  write_out(edit rng, sample, circuits.filter(tubes => tubes.size >= 2))
+  write_out(edit rng, sample, circuits.filter(tubes => tubes.size % 2 == 0))
+}
+
+test "a circuit line is refused just when its count is odd" (seed: u64) {
+  var rng = random.new(seed)
+  layout = random_grid(edit rng, random_side(edit rng), random_side(edit rng))
+  tubes = random_tubes(edit rng, layout, rng.between(2, 40))
+  if tubes.size < 2 { return }
+  written = write_out(edit rng, scattered(edit rng, layout, 0), [tubes])
+  count = "{written.design.connections[0].line}: this circuit has {tubes.size} tubes"
+  reason = "the flow would leave {tube_name(layout, tubes[tubes.size - 1])} at the back"
+  expect complaint_about(written.text)
+    == if tubes.size % 2 == 0 { "accepted" } else { "{count}, but needs an even number: {reason}" }
 }
 
 test "every line reaches the checks as it was written" (seed: u64) {
