@@ -43,6 +43,21 @@ test "a loop is followed once" {
   ]
 }
 
+test "a bend that's written twice isn't a split" {
+  expect listing("circuit A1 A2; back bend {each("A1 A2", "A2 A1")}")
+    == ["Circuit 1", "  front inlet > A1 A2 > front outlet (2 tubes)"]
+}
+
+test "an inlet that's written twice keeps its first place" {
+  expect listing("circuit A1 A2; circuit B1 B2; front inlet A1")
+    == listing("circuit A1 A2; circuit B1 B2")
+}
+
+test "bends from one end to two tubes are listed as a split, in the order first given" {
+  expect listing("front inlet A1; back bend A1 B1; back bend A1 A2; back bend A1 B1")[1]
+    == "  front inlet > A1 > splits to B1 A2 (1 tube)"
+}
+
 test "the runs follow the model's flow, and miss none of it" (seed: u64, mistakes: Mistakes) {
   design = random_coil(seed, mistakes)
   var listed = List<(Tube, Tube)>(), tubes = List<Tube>()

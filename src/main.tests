@@ -556,3 +556,88 @@ test "in a tie between heights, the bend that comes earlier in a circuit line st
     `  low 25.4 mm: B7 B8`,
   ])
 }
+
+test "a circuit that's written twice is listed once, and its ends are crowded" with scenarios {
+  lines: List<Str> = [
+    "rows 2; tubes-per-row 2; tube-pitch 25.4; row-pitch 22; diameter 9.52",
+    "stock 25.4; circuit A1 A2 B2 B1; circuit A1 A2 B2 B1; back bend A2 A1",
+  ]
+  expect_output("-", lines, 1, [
+    `Coil: 2 rows of 2 tubes, 0 unused`,
+    "",
+    `Circuit 1`,
+    `  front inlet > A1 A2 B2 B1 > front outlet (4 tubes)`,
+    "",
+    `Front face`,
+    `    1     2`,
+    `A   >[C]  o[C]`,
+    `           \`,
+    `            \`,
+    `B      <[C]  o[C]`,
+    `       1     2`,
+    "",
+    `Back face, as seen through the coil from the front`,
+    `    1     2`,
+    `A   o[C]--o[C]`,
+    "",
+    "",
+    `B      o[C]--o[C]`,
+    `       1     2`,
+    "",
+    `o tube   . unused   > inlet   < outlet   Y split or merge   [ ] faults`,
+    "",
+    `Faults`,
+    `  [C] crowded end: front A1 has 2 connections (lines 7, 8)`,
+    `  [C] crowded end: back A1 has 3 connections (lines 7, 8, 9)`,
+    `  [C] crowded end: front A2 has 2 connections (lines 7, 8)`,
+    `  [C] crowded end: back A2 has 3 connections (lines 7, 8, 9)`,
+    `  [C] crowded end: front B1 has 2 connections (lines 7, 8)`,
+    `  [C] crowded end: back B1 has 2 connections (lines 7, 8)`,
+    `  [C] crowded end: front B2 has 2 connections (lines 7, 8)`,
+    `  [C] crowded end: back B2 has 2 connections (lines 7, 8)`,
+    "",
+    `FAIL: 8 faults`,
+  ])
+}
+
+test "a split that's written twice is listed with each branch once" with scenarios {
+  lines: List<Str> = [
+    "rows 2; tubes-per-row 3; tube-pitch 25.4; row-pitch 22; diameter 9.52",
+    "stock 25.4; unused A1 A3 B3; front inlet A2",
+    "back split A2 to B1 B2; back bend B2 A2; back split A2 to B1 B2",
+    "front outlet B1; front outlet B2",
+  ]
+  expect_output("-", lines, 1, [
+    `Coil: 2 rows of 3 tubes, 3 unused`,
+    "",
+    `Circuit 1`,
+    `  front inlet > A2 > splits to B1 B2 (1 tube)`,
+    `  B1 > front outlet (1 tube)`,
+    `  B2 > front outlet (1 tube)`,
+    "",
+    `Front face`,
+    `    1     2     3`,
+    `A   .     >     .`,
+    "",
+    "",
+    `B      <     <     .`,
+    `       1     2     3`,
+    "",
+    `Back face, as seen through the coil from the front`,
+    `    1     2     3`,
+    `A   .     Y[C]  .`,
+    `         / \`,
+    `        /   \`,
+    `B      o[C]  o[C]  .`,
+    `       1     2     3`,
+    "",
+    `o tube   . unused   > inlet   < outlet   Y split or merge   [ ] faults`,
+    "",
+    `Faults`,
+    `  [C] crowded end: back A2 has 3 connections (lines 9, 10, 11)`,
+    `  [C] crowded end: back B1 has 2 connections (lines 9, 11)`,
+    `  [C] crowded end: back B2 has 3 connections (lines 9, 10, 11)`,
+    "",
+    `FAIL: 3 faults`,
+  ])
+}
