@@ -1,3 +1,4 @@
+import random
 import ./model
 import ./random_coils { Mistakes, random_coil }
 import ./samples { coil_of }
@@ -58,7 +59,7 @@ test "bends from one end to two tubes are listed as a split, in the order first 
     == "  front inlet > A1 > splits to B1 A2 (1 tube)"
 }
 
-test "the runs follow the model's flow, and miss none of it" (seed: u64, mistakes: Mistakes) {
+test "the runs have each step of the model's flow just once" (seed: u64, mistakes: Mistakes) {
   design = random_coil(seed, mistakes)
   var listed = List<(Tube, Tube)>(), tubes = List<Tube>()
   for run in runs(flow.follow(design)) {
@@ -68,8 +69,19 @@ test "the runs follow the model's flow, and miss none of it" (seed: u64, mistake
   }
 
   fed = model.fed_entries(design)
-  links =
-    fed.flat_map(entry => model.next_entries(design, entry).map(next => (entry.tube, next.tube)))
+  links = fed.flat_map(
+    entry => Set.of(model.next_entries(design, entry)).map(next => (entry.tube, next.tube))
+  )
   expect tubes.sorted() == fed.map(entry => entry.tube).sorted()
   expect listed.sorted() == links.sorted()
+}
+
+test "repeating connections further down never changes the list" (seed: u64, mistakes: Mistakes) {
+  var rng = random.new(seed), design = random_coil(seed, mistakes)
+  before = list(design, flow.follow(design))
+  for _ in 0..design.connections.size {
+    at = rng.below(design.connections.size)
+    design.connections.insert(rng.between(at + 1, design.connections.size), design.connections[at])
+    expect list(design, flow.follow(design)) == before
+  }
 }
