@@ -21,6 +21,7 @@ None.
     the long way, apart from the line numbers that faults cite.
 11. In a coil that passes, refrigerant goes through a circuit line's tubes in just the order that it
     lists them.
+12. Repeating a connection's line further down a design never changes the list of circuits.
 
 ## Other rules
 - The longest branch may have 25% more tubes than the shortest, unless the design sets another limit.
@@ -53,6 +54,8 @@ None.
   crowded end or a recirculation on a path, since its branches aren't defined then.
 - Recirculation is a fault even if each tube in the loop also lies on a path.
 - Flow is followed through every connection as it's written, even at a crowded end or an unused tube.
+- In the list of circuits, an inlet or a step from one end to another counts once, where it's first
+  given. An end that leads to two different tubes "splits to" them, even if it's by two bends.
 - A bend is as wide as a tube. It may touch another connection.
 - Every bend that collides is named, but a pair is left out if both of its bends have been named.
 - A design is refused if it names a tube that isn't in the grid, names one twice in a line, has a

@@ -206,7 +206,7 @@ that the fewest bends are tall. Those, and the rest, are tested by examples and 
 | Whether branches are even | A model that compares every two ways between the same places. |
 | An imbalance's place, branches and lengths | A model that lists every path. |
 | Each fault's kind, its marks and tubes in the report, and each `T` | Those models, by reading the printed report back. |
-| The list of circuits | The model's flow, for the tubes and their order. |
+| The list of circuits | The model's flow, for the tubes and their order. Repeating a connection further down mustn't change it. |
 
 The wording of messages, and the lines that are drawn for bends, are tested by examples alone.
 

@@ -1,5 +1,6 @@
 // Lists where the refrigerant goes, tube by tube.
 
+import graph { Graph }
 import ./coil { Coil, End, Face }
 import ./flow { Flow }
 import ./grid { Grid, Tube }
@@ -10,6 +11,19 @@ data Run {
   tubes: List<Tube>,
   outlet: Face?,
   next: List<Tube>,  // the first tubes of the runs that this one feeds
+}
+
+// Keeps each step and each inlet once, where it's first given, however many connections give it.
+fn without_repeats(traced: Flow) -> Flow {
+  var last_feeder = List.filled(traced.graph.node_count, -1)
+  steps = Graph.filled_by(traced.graph.node_count, (edges, pass) => {
+    for next in traced.graph.successors(pass) {
+      if last_feeder[next] != pass { edges.add(next) }
+      last_feeder[next] = pass
+    }
+  })
+
+  Flow { ..traced, graph: steps, inlets: Set.of(traced.inlets).keys() }
 }
 
 // Flags the passes that begin a run: those that aren't simply the sequel of one other pass.
@@ -30,7 +44,8 @@ fn run_starts(traced: Flow, outlets: Set<Int>) -> List<Bool> {
 }
 
 // Each run comes after those that feed it, and otherwise in the order of the inlets and the tubes.
-fn runs(traced: Flow) -> List<Run> {
+fn runs(as_written: Flow) -> List<Run> {
+  traced = without_repeats(as_written)
   inlets = Set.of(traced.inlets)
   outlets = Set.of(traced.outlets)
   is_start = run_starts(traced, outlets)
