@@ -1,0 +1,56 @@
+#!/bin/sh
+# Checks that a million tubes take about as long with a manifold as they do without one.
+set -eu
+
+# Writes 1,000 rows, with an inlet and an outlet for each. With splits=1, a chain of splits down the
+# first column feeds them, and with merges=1, a chain of merges down the last column collects them.
+# The last row leaves out `short` tubes.
+write_coil() {
+  printf 'rows 1000\ntubes-per-row 1000\ntube-pitch 25.4\nrow-pitch 22\ndiameter 9.52\n'
+  echo 'stock 25.4 50.8'
+  awk "$@" '
+    function letters(row) {
+      return (row < 26 ? "" : letters(int(row / 26) - 1)) sprintf("%c", 65 + row % 26)
+    }
+    function face(n) { return n % 2 == 0 ? "front" : "back" }
+    BEGIN {
+      for (row = 0; row < 1000; row++) {
+        name = letters(row)
+        if (row == 0 || !splits) print face(row), "inlet", name 1
+        last = 1
+        turn = row
+        for (i = 2; i <= 1000; i++) {
+          if (row == 999 && i % 2 == 0 && i <= 2 * short) { print "unused", name i; continue }
+          turn++
+          if (splits && i == 2 && row < 999) {
+            print face(turn), "split", name 1, "to", name 2, letters(row + 1) 1
+          } else if (merges && i == 1000 && row > 0) {
+            print face(turn), "merge", name 999, letters(row - 1) 1000, "to", name 1000
+          } else {
+            print face(turn), "bend", name last, name i
+          }
+          last = i
+        }
+        if (row == 999 || !merges) print face(row), "outlet", name 1000
+      }
+    }'
+}
+
+# The time limit comes from the plain coil, so that it suits a slow machine too.
+write_coil > plain.coil
+start=$(date +%s)
+"$PROGRAM" plain.coil > out
+limit=$((5 * ($(date +%s) - start + 1)))
+
+expect_quick_pass() {
+  timeout "$limit" "$PROGRAM" "$1" > out || { echo "$1 didn't pass within $limit s"; exit 1; }
+}
+
+{ write_coil -v splits=1; echo 'max-imbalance 100%'; } > fed.coil
+expect_quick_pass fed.coil
+
+write_coil -v splits=1 -v merges=1 > collected.coil
+expect_quick_pass collected.coil
+
+write_coil -v splits=1 -v merges=1 -v short=190 > short.coil
+expect_quick_pass short.coil
