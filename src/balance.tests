@@ -1,5 +1,5 @@
 import ./model { Fork }
-import ./random_coils { Mistakes, random_coil, woven_coil }
+import ./random_coils { Collector, Mistakes, manifold, random_coil, woven_coil }
 import ./samples { faults_in }
 
 // The bends that lead along a row from its first tube, which is entered at the front.
@@ -204,4 +204,10 @@ test "the woven coils often have their worst branches where not all of them meet
   }
 
   expect hidden_count >= 20
+}
+
+// This would run out of steps if each split cost as much as all that lies after it.
+test "a manifold of many branches is quick, however they're shaped and collected" {
+  design = manifold(List.filled(15_000, 2) + [4], each(0, 1), each(Collector.all))
+  expect imbalance_count(design, 10_000_000) == 0
 }

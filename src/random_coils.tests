@@ -79,7 +79,9 @@ fn Builder.finish(edit self, mistakes: [Mistake]) -> Coil {
   for end in copy @exits { @connect(end.face, :outlet, end.tube, []) }
   for mistake in mistakes { @make(mistake) }
   limit = [0, 25, 50, 100, 300][@rng.below(5)]
-  Coil { ..coil_of(1, @tube_count, "max-imbalance {limit}"), connections: @connections }
+  width = min(@tube_count, grid.max_count)
+  empty = coil_of(@tube_count.ceil_div(width), width, "max-imbalance {limit}")
+  Coil { ..empty, connections: @connections }
 }
 
 pub fn random_coil(seed: u64, mistakes: [Mistake]) -> Coil {
@@ -126,6 +128,43 @@ pub fn woven_coil(seed: u64) -> Coil {
     }
   }
 
+  builder.finish([])
+}
+
+// Leads the latest exits into one new tube, which ends on the front face.
+fn Builder.collect(edit self, count: Int) {
+  legs = @exits.split_off(@exits.size - count).map(end => end.tube)
+  @connect(:front, if count > 1 { :merge } else { :bend }, @new_run(2), legs)
+}
+
+// How a manifold's branches reach the outlets. A chain of merges may run either way.
+pub type Collector = outlet_each | outlet_per_pair | one_merge | onward_chain | backward_chain
+
+// A chain of splits feeds a branch of each length, which has to be even. Each branch then splits in
+// two and merges again, `diamond_count` times.
+pub fn manifold(lengths: [Int], diamond_count: Int, collector: Collector) -> Coil {
+  var builder = Builder { rng: random.new(0) }
+  builder.connect(:front, :inlet, builder.new_run(2), [])
+  for at, length in lengths {
+    feed = builder.exits.pop() else panic("the chain has an exit")
+    first = builder.new_run(length)
+    for _ in 0..diamond_count {
+      end = builder.exits.pop() else panic("the branch has an exit")
+      builder.connect(:front, :split, end.tube, [builder.new_run(2), builder.new_run(2)])
+      builder.collect(2)
+    }
+
+    if collector is :onward_chain { builder.collect(min(at + 1, 2)) }
+    if collector is :outlet_per_pair and at % 2 == 1 { builder.collect(2) }
+    if at + 1 < lengths.size {
+      builder.connect(:front, :split, feed.tube, [first, builder.new_run(2)])
+    } else {
+      builder.connect(:front, :bend, feed.tube, [first])
+    }
+  }
+
+  if collector is :one_merge { builder.collect(lengths.size) }
+  while collector is :backward_chain and builder.exits.size > 1 { builder.collect(2) }
   builder.finish([])
 }
 

@@ -4,7 +4,7 @@ set -eu
 
 # Writes 1,000 rows, with an inlet and an outlet for each. With splits=1, a chain of splits down the
 # first column feeds them, and with merges=1, a chain of merges down the last column collects them.
-# The last row leaves out `short` tubes.
+# The row `short_row`, counting from 0, leaves out `short` tubes.
 write_coil() {
   printf 'rows 1000\ntubes-per-row 1000\ntube-pitch 25.4\nrow-pitch 22\ndiameter 9.52\n'
   echo 'stock 25.4 50.8'
@@ -20,7 +20,10 @@ write_coil() {
         last = 1
         turn = row
         for (i = 2; i <= 1000; i++) {
-          if (row == 999 && i % 2 == 0 && i <= 2 * short) { print "unused", name i; continue }
+          if (row == short_row && i % 2 == 1 && i <= 2 * short + 1) {
+            print "unused", name i
+            continue
+          }
           turn++
           if (splits && i == 2 && row < 999) {
             print face(turn), "split", name 1, "to", name 2, letters(row + 1) 1
@@ -42,15 +45,20 @@ start=$(date +%s)
 "$PROGRAM" plain.coil > out
 limit=$((5 * ($(date +%s) - start + 1)))
 
-expect_quick_pass() {
-  timeout "$limit" "$PROGRAM" "$1" > out || { echo "$1 didn't pass within $limit s"; exit 1; }
+expect_in_time() {
+  timeout "$limit" "$PROGRAM" "$1" > out || [ $? = 1 ] || { echo "$1 took over $limit s"; exit 1; }
+  [ "$(tail -n 1 out)" = "$2" ] || { echo "$1: $(tail -n 1 out), not $2"; exit 1; }
 }
 
 { write_coil -v splits=1; echo 'max-imbalance 100%'; } > fed.coil
-expect_quick_pass fed.coil
+expect_in_time fed.coil PASS
 
 write_coil -v splits=1 -v merges=1 > collected.coil
-expect_quick_pass collected.coil
+expect_in_time collected.coil PASS
 
-write_coil -v splits=1 -v merges=1 -v short=190 > short.coil
-expect_quick_pass short.coil
+write_coil -v splits=1 -v merges=1 -v short=190 -v short_row=999 > short.coil
+expect_in_time short.coil PASS
+
+# Hundreds of splits each have an uneven merge, which has to be found and not just ruled out.
+write_coil -v splits=1 -v merges=1 -v short=300 -v short_row=500 > uneven.coil
+expect_in_time uneven.coil 'FAIL: 502 faults'
