@@ -49,7 +49,7 @@ None.
 - Branches are measured from where they part to where they meet again, or to their outlets. Those
   that merge are measured back to where they parted, or to their inlets.
 - A merge where only some of a split's branches meet may go unnamed until that split's other imbalance
-  is mended.
+  is mended. A split is named with just one such merge, the nearest.
 - Only tubes that are on a path count toward a length. No lengths are compared while the coil has a
   crowded end or a recirculation on a path, since its branches aren't defined then.
 - Recirculation is a fault even if each tube in the loop also lies on a path.

@@ -1,5 +1,5 @@
 import ./model { Fork }
-import ./random_coils { Collector, Mistakes, manifold, random_coil, woven_coil }
+import ./random_coils { Collector, Mistakes, braided_coil, manifold, random_coil, woven_coil }
 import ./samples { faults_in }
 
 // The bends that lead along a row from its first tube, which is entered at the front.
@@ -94,11 +94,19 @@ test "the ways through a coil aren't counted one by one" {
 // Whether it names two of the fork's branches, by the least length of one and the most of the
 // other.
 fn Imbalance.is_measured_in(self, fork: Fork) -> Bool {
-  by_shorter = fork.ways.filter(way => way[0] == @shorter.end.tube).map(way => way.size)
-  by_longer = fork.ways.filter(way => way[0] == @longer.end.tube).map(way => way.size)
   @shorter.end.tube != @longer.end.tube
-    and by_shorter.min() == @shorter.length
-    and by_longer.max() == @longer.length
+    and fork.lengths_by(@shorter.end.tube).min() == @shorter.length
+    and fork.lengths_by(@longer.end.tube).max() == @longer.length
+}
+
+// Whether no branch that comes earlier in this order has the length of one that it names.
+fn Imbalance.names_first_of_equals(self, fork: Fork, order: [Int]) -> Bool {
+  (shorter, longer) = (Int(@shorter.end.tube), Int(@longer.end.tube))
+  as_short =
+    order.first_where(tube => tube != longer and fork.lengths_by(tube).min() == @shorter.length)
+  as_long =
+    order.first_where(tube => tube != shorter and fork.lengths_by(tube).max() == @longer.length)
+  as_short == shorter and as_long == longer
 }
 
 fn Imbalance.limits(self) -> (Int?, Int?) {
@@ -129,13 +137,19 @@ fn compare_with_model(design: Coil) -> List<Imbalance> {
     splits.map(fork => (fork.start, fork.meeting)) + merges.map(fork => (fork.meeting, fork.start))
   )
 
-  // A split that isn't named so far is named with one of its uneven merges, if it has any.
+  // A split that isn't named so far is named with its nearest uneven merge, if it has any.
   for tube in 0..design.grid.tube_count() {
     choices = model.uneven_merges_after(paths, tube, design.max_imbalance)
     if choices.is_empty() or expected.any(limits => limits.0 == tube) { continue }
-    chosen = choices.first_where(
-      fork => found.any(one => one.limits() == (fork.meeting, fork.start))
-    ) else choices[0]
+    order = model.downstream(design, entries.filter(entry => entry.tube == tube))
+      .map(entry => Int(entry.tube))
+    chosen = choices.min_by(
+      fork => order.find_where(other => fork.start == other) else panic("it's downstream")
+    ) else panic("there are some")
+    expect found.any(
+      one => one.limits() == (chosen.meeting, chosen.start)
+        and one.names_first_of_equals(chosen, order)
+    )
     expected.add((chosen.meeting, chosen.start))
     merges.push(chosen)
   }
@@ -166,6 +180,7 @@ test "imbalances have the model's places, branches and lengths" (seed: u64, mist
   _ = compare_with_model(random_coil(seed, []))
   _ = compare_with_model(random_coil(seed, mistakes))
   _ = compare_with_model(woven_coil(seed))
+  _ = compare_with_model(braided_coil(seed))
 }
 
 test "the random coils have imbalances with and without a split, and a merge" {
@@ -184,7 +199,7 @@ fn imbalance_count(design: Coil, max_imbalance: Percent) -> Int {
 }
 
 test "a coil is even just when any two ways between the same places are" (seed: u64) {
-  for design in [random_coil(seed, []), woven_coil(seed)] {
+  for design in [random_coil(seed, []), woven_coil(seed), braided_coil(seed)] {
     limit = model.least_limit(model.model_of(design).paths)
     expect imbalance_count(design, limit) == 0
     if limit > 0 { expect imbalance_count(design, limit - 1) > 0 }

@@ -145,6 +145,11 @@ pub fn connections_at(design: Coil, end: End) -> Int {
 // Where either is none, they run from the beginnings of their paths, or to the ends.
 pub data Fork { start: Int?, meeting: Int?, ways: List<List<Int>> }
 
+// The lengths of the ways that begin with this tube.
+pub fn Fork.lengths_by(self, tube: Int) -> List<Int> {
+  @ways.filter(way => way[0] == tube).map(way => way.size)
+}
+
 pub fn uneven_forks(paths: [List<Int>], limit: Int) -> List<Fork> {
   if paths.is_empty() { return [] }
   var forks: List<Fork> = [Fork { start: none, meeting: none, ways: copy paths }]

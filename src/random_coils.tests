@@ -137,6 +137,33 @@ fn Builder.collect(edit self, count: Int) {
   @connect(:front, if count > 1 { :merge } else { :bend }, @new_run(2), legs)
 }
 
+// Leads the latest exit into a new run of each length.
+fn Builder.split(edit self, lengths: [Int]) {
+  end = @exits.pop() else panic("there's an exit")
+  @connect(:front, :split, end.tube, lengths.map(length => @new_run(length)))
+}
+
+// A soundly wired coil of short runs, which split and merge in any order. Many of its ways are
+// equally long, and some of its splits merge again at once.
+pub fn braided_coil(seed: u64) -> Coil {
+  var builder = Builder { rng: random.new(seed) }
+  for _ in 0..builder.rng.between(1, 2) { builder.connect(:front, :inlet, builder.new_run(12), []) }
+  for _ in 0..builder.rng.between(2, 5) {
+    builder.rng.shuffle(edit builder.exits)
+    builder.split(List.filled_by(builder.rng.between(2, 4), _ => 2 * builder.rng.between(1, 2)))
+    if builder.rng.chance(0.6) { builder.rng.shuffle(edit builder.exits) }
+    if builder.rng.chance(0.7) {
+      builder.collect(builder.rng.between(2, min(builder.exits.size, 3)))
+    }
+  }
+
+  for end in replace(edit builder.exits, []) {
+    builder.connect(:front, :bend, end.tube, [builder.new_run(12)])
+  }
+
+  builder.finish([])
+}
+
 // How a manifold's branches reach the outlets. A chain of merges may run either way.
 pub type Collector = outlet_each | outlet_per_pair | one_merge | onward_chain | backward_chain
 
@@ -149,8 +176,7 @@ pub fn manifold(lengths: [Int], diamond_count: Int, collector: Collector) -> Coi
     feed = builder.exits.pop() else panic("the chain has an exit")
     first = builder.new_run(length)
     for _ in 0..diamond_count {
-      end = builder.exits.pop() else panic("the branch has an exit")
-      builder.connect(:front, :split, end.tube, [builder.new_run(2), builder.new_run(2)])
+      builder.split([2, 2])
       builder.collect(2)
     }
 
