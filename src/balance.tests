@@ -183,6 +183,18 @@ test "imbalances have the model's places, branches and lengths" (seed: u64, mist
   _ = compare_with_model(braided_coil(seed))
 }
 
+test "the braided coils often have an uneven merge that only shows from a split" {
+  var count = 0
+  for seed in 0..300 {
+    design = Coil { ..braided_coil(u64(seed)), max_imbalance: 45 }
+    if compare_with_model(design).any(one => one.split is not none and one.merge is not none) {
+      count += 1
+    }
+  }
+
+  expect count >= 150
+}
+
 test "the random coils have imbalances with and without a split, and a merge" {
   var shapes = Map<(Bool, Bool), Int>()
   for seed in 0..1000 {

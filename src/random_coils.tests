@@ -131,10 +131,10 @@ pub fn woven_coil(seed: u64) -> Coil {
   builder.finish([])
 }
 
-// Leads the latest exits into one new tube, which ends on the front face.
-fn Builder.collect(edit self, count: Int) {
+// Leads the latest exits into one new run, which ends on the front face.
+fn Builder.collect(edit self, count: Int, length: Int = 2) {
   legs = @exits.split_off(@exits.size - count).map(end => end.tube)
-  @connect(:front, if count > 1 { :merge } else { :bend }, @new_run(2), legs)
+  @connect(:front, if count > 1 { :merge } else { :bend }, @new_run(length), legs)
 }
 
 // Leads the latest exit into a new run of each length.
@@ -143,22 +143,23 @@ fn Builder.split(edit self, lengths: [Int]) {
   @connect(:front, :split, end.tube, lengths.map(length => @new_run(length)))
 }
 
-// A soundly wired coil of short runs, which split and merge in any order. Many of its ways are
-// equally long, and some of its splits merge again at once.
+// A soundly wired coil whose short runs split, and then merge in any order, so that many of its ways
+// are equally long. Each merge has an inlet of its own too, so it only shows as uneven from a split.
 pub fn braided_coil(seed: u64) -> Coil {
   var builder = Builder { rng: random.new(seed) }
-  for _ in 0..builder.rng.between(1, 2) { builder.connect(:front, :inlet, builder.new_run(12), []) }
-  for _ in 0..builder.rng.between(2, 5) {
+  builder.connect(:front, :inlet, builder.new_run(2), [])
+  for stage in 0..builder.rng.between(1, 4) {
     builder.rng.shuffle(edit builder.exits)
-    builder.split(List.filled_by(builder.rng.between(2, 4), _ => 2 * builder.rng.between(1, 2)))
-    if builder.rng.chance(0.6) { builder.rng.shuffle(edit builder.exits) }
-    if builder.rng.chance(0.7) {
-      builder.collect(builder.rng.between(2, min(builder.exits.size, 3)))
-    }
+    width = if stage == 0 { builder.rng.between(4, 7) } else { 2 }
+    builder.split(List.filled_by(width, _ => 2 * builder.rng.between(1, 3)))
+    if stage > 0 and builder.rng.chance(0.4) { builder.collect(2) }
   }
 
-  for end in replace(edit builder.exits, []) {
-    builder.connect(:front, :bend, end.tube, [builder.new_run(12)])
+  builder.rng.shuffle(edit builder.exits)
+  for legs in replace(edit builder.exits, []).chunks(builder.rng.between(2, 4)) {
+    builder.exits.extend(legs)
+    builder.connect(:front, :inlet, builder.new_run(6), [])
+    builder.collect(legs.size + 1, length: 24)
   }
 
   builder.finish([])
