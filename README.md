@@ -215,8 +215,8 @@ arithmetic that isn't proved safe, and two answers from the graph library, about
 and where branches meet. If one of those checks failed, the program would stop with exit code 101, and
 pass nothing.
 
-A sound coil of a million tubes takes a few seconds, even on one circuit line or with crossings all
-over it. Two things take time that grows with the square of their size. One is a tangle of long bends
+A sound coil of a million tubes takes a few seconds, even on one circuit line, with a manifold or with
+crossings all over it. Two things take time that grows with the square of their size. One is a tangle of long bends
 that overlap, where 100,000 take about ten seconds, or twice that if there's tall stock. The other is
 a mesh of unequal branches that keep splitting and merging with their neighbors, where 10,000 tubes
 take about a second.

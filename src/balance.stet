@@ -4,9 +4,9 @@
 // trunk can't hide a difference, and also to each merge where just some of them meet. All the
 // inlets count as one place, and so do all the outlets.
 
-part proofs/balance
+part merges, proofs/balance
 
-import graph { Graph }
+import graph { Dominators, Graph }
 import ./coil { Coil, End, Percent }
 import ./ends
 import ./faults { Branch, Fault, Imbalance }
@@ -201,49 +201,6 @@ fn Routes.new(traced: Flow) -> Routes {
   }
 
   Routes { network: search.graph_of(sink + 1, edges), source, sink }
-}
-
-// Finds a merge before the join where some of a split's branches meet unevenly. Only the flow from
-// this split is kept, so that the merge is measured back to it and no further.
-fn Routes.uneven_merge_after(
-  self,
-  lengths: [Lengths],
-  split: Size,
-  join: Size,
-  max_imbalance: Percent,
-) -> Fault? {
-  // No two ways from the split differ by more than the spread. So of two that are uneven, the
-  // shorter has less than `100 * spread / max_imbalance` tubes, and the search can stop soon after
-  // that.
-  spread = lengths[split].spread() - lengths[join].spread()
-  if spread == 0 { return none }
-  reach = if max_imbalance == 0 {
-    lengths[split].most
-  } else {
-    (100 * spread).ceil_div(max_imbalance) + spread
-  }
-
-  Region { network, nodes } = search.region_after(@network, split, join, reach)
-  merges = uneven_forks(network.reversed(), 0, max_imbalance)
-  merge = try merges.first_where(uneven => uneven.join == 0)
-  shorter = Way { ..merge.shorter, node: nodes[merge.shorter.node] }
-  longer = Way { ..merge.longer, node: nodes[merge.longer.node] }
-  @imbalance(split, nodes[merge.fork], shorter.at_exit(), longer.at_exit())
-}
-
-// Looks for an uneven merge after each split that no fault names yet.
-fn Routes.uneven_merges(self, named: Set<Int>, max_imbalance: Percent) -> List<Fault> {
-  splits = List
-    .filled_by(@source, pass => pass)
-    .filter(pass => search.successors(@network, pass).size > 1 and not named.has(pass))
-  if splits.is_empty() { return [] }
-
-  lengths = lengths_to_goal(@network)
-  joins = @network.reversed().dominators(@sink)
-  splits.filter_map(split => {
-    join = joins.immediate_dominator(split) else panic("every split leads to an outlet")
-    @uneven_merge_after(lengths, split, join, max_imbalance)
-  })
 }
 
 fn Routes.imbalance(self, from: Int, to: Int, shorter: Branch, longer: Branch) -> Fault {

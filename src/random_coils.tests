@@ -143,8 +143,9 @@ fn Builder.split(edit self, lengths: [Int]) {
   @connect(:front, :split, end.tube, lengths.map(length => @new_run(length)))
 }
 
-// A soundly wired coil whose short runs split, and then merge in any order, so that many of its ways
-// are equally long. Each merge has an inlet of its own too, so it only shows as uneven from a split.
+// A soundly wired coil whose short runs split, and then merge in any order, so that many of its
+// ways are equally long. Each merge has an inlet of its own too, so it only shows as uneven from a
+// split.
 pub fn braided_coil(seed: u64) -> Coil {
   var builder = Builder { rng: random.new(seed) }
   builder.connect(:front, :inlet, builder.new_run(2), [])

@@ -90,22 +90,19 @@ pub fn reached(node_count: Size, edges: [Edge], starts: [Int]) -> List<Bool> {
 // A part of a graph, with its nodes numbered afresh. `nodes` has their old numbers.
 pub data Region { network: Graph, nodes: List<Size> }
 
-// What the start leads to by at most `steps` edges, short of the stop. The start becomes node 0.
-pub fn region_after(network: Graph, start: Size, stop: Size, steps: Int) -> Region {
-  var numbers = Map.of_pairs([(start, 0)]), edges = List<Edge>(), frontier: List<Size> = [start]
-  for _ in 0..steps {
-    if frontier.is_empty() { break }
-    for node in replace(edit frontier, []) {
-      from = numbers.get(node) else panic("the frontier has been numbered")
-      for next in successors(network, node) {
-        if next == stop { continue }
-        if not numbers.has(next) { frontier.push(next) }
-        edges.push((from, numbers.get_or_insert(next, numbers.size)))
-      }
+// All that the start leads to, by the edges that `onward` gives. The start becomes node 0.
+pub fn region_after(start: Size, onward: fn(Size) -> List<Size>) -> Region {
+  var numbers = Map.of_pairs([(start, 0)]), nodes: List<Size> = [start], network = Graph.new()
+  while network.node_count < nodes.size {
+    for next in onward(nodes[network.node_count]) {
+      if not numbers.has(next) { nodes.push(next) }
+      network.add(numbers.get_or_insert(next, numbers.size))
     }
+
+    network.end_node()
   }
 
-  Region { network: graph_of(numbers.size, edges), nodes: numbers.keys() }
+  Region { network, nodes }
 }
 
 // Whether the order has every node, and puts each after its successors.
