@@ -641,3 +641,89 @@ test "a split that's written twice is listed with each branch once" with scenari
     `FAIL: 3 faults`,
   ])
 }
+
+test "a span that rounds to a stocked size is said to be just under it" with scenarios {
+  lines: List<Str> = [
+    "rows 2; tubes-per-row 2; tube-pitch 25.4; row-pitch 22; diameter 9.52",
+    "tolerance 0; stock 25.403; circuit A1 B1; unused A2 B2",
+  ]
+  expect_output("-", lines, 1, [
+    `Coil: 2 rows of 2 tubes, 2 unused`,
+    "",
+    `Circuit 1`,
+    `  front inlet > A1 B1 > front outlet (2 tubes)`,
+    "",
+    `Front face`,
+    `    1     2`,
+    `A   >     .`,
+    "",
+    "",
+    `B      <     .`,
+    `       1     2`,
+    "",
+    `Back face, as seen through the coil from the front`,
+    `    1     2`,
+    `A   o[S]  .`,
+    `     \`,
+    `      \`,
+    `B      o[S]  .`,
+    `       1     2`,
+    "",
+    `o tube   . unused   > inlet   < outlet   Y split or merge   [ ] faults`,
+    "",
+    `Faults`,
+    `  [S] no stocked size: back bend A1 B1 (line 8) spans just under 25.403 mm`,
+    "",
+    `FAIL: 1 fault`,
+  ])
+}
+
+test "a tall size makes a bend's span just over, but not a leg's" with scenarios {
+  lines: List<Str> = [
+    "rows 3; tubes-per-row 6; tube-pitch 25.4; row-pitch 22; diameter 9.52",
+    "stock 25.4; tall-stock 50.705; unused A2 A3 A5 A6 B1 B2 B3 B5 B6 C1 C3 C4 C6",
+    "max-imbalance 100%; circuit A1 C2",
+    "front inlet A4; back split A4 to B4 C5; front outlet B4; front outlet C5",
+  ]
+  expect_output("-", lines, 1, [
+    `Coil: 3 rows of 6 tubes, 13 unused`,
+    "",
+    `Circuit 1`,
+    `  front inlet > A1 C2 > front outlet (2 tubes)`,
+    `Circuit 2`,
+    `  front inlet > A4 > splits to B4 C5 (1 tube)`,
+    `  B4 > front outlet (1 tube)`,
+    `  C5 > front outlet (1 tube)`,
+    "",
+    `Front face`,
+    `    1     2     3     4     5     6`,
+    `A   >     .     .     >     .     .`,
+    "",
+    "",
+    `B      .     .     .     <     .     .`,
+    "",
+    "",
+    `C   .     <     .     .     <     .`,
+    `       1     2     3     4     5     6`,
+    "",
+    `Back face, as seen through the coil from the front`,
+    `    1     2     3     4     5     6`,
+    `A   o[S]  .     .     Y[SX] .     .`,
+    `     \                 \`,
+    `      \                 \`,
+    `B      .     .     .     o[X]  .     .`,
+    `        \                 \`,
+    `         \                 \`,
+    `C   .     o[S]  .     .     o[SX] .`,
+    `       1     2     3     4     5     6`,
+    "",
+    `o tube   . unused   > inlet   < outlet   Y split or merge   [ ] faults`,
+    "",
+    `Faults`,
+    `  [S] no stocked size: back bend A1 C2 (line 10) spans just over 50.805 mm`,
+    `  [S] no stocked size: back leg A4 C5 of a split (line 12) spans 50.805 mm`,
+    `  [X] collision: back leg A4 B4 of a split (line 12) runs into leg A4 C5 of a split (line 12)`,
+    "",
+    `FAIL: 3 faults`,
+  ])
+}
