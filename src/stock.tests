@@ -1,3 +1,7 @@
+import decimal
+import random
+import ./measures
+import ./random_designs { random_grid, scattered }
 import ./samples { coil_of, faults_in }
 
 fn passes(lines: Str) -> Bool { faults_in(3, 4, lines, find_faults).is_empty() }
@@ -47,4 +51,51 @@ test "the nearest size of the right height is taken, and in a tie the smaller" {
 // A1 and B1 are 25.40256 mm apart, which is just past halfway between these sizes.
 test "the nearest size is judged by the exact distance" {
   expect nearest_size(coil_of(3, 4, "tall-stock 25.402 25.403"), :tall, 0, 4) == 25_403
+}
+
+// A coil whose sizes all miss or meet its spans by about a micrometer, at either height.
+fn nearly_stocked(seed: u64) -> Coil {
+  var rng = random.new(seed)
+  var design = scattered(edit rng, random_grid(edit rng, 4, 4), 6)
+  for strip in measures.strips(design).filter(strip => strip.from != strip.to) {
+    edge = F64(design.tolerance) * [-1.0, 1.0][rng.below(2)] + F64(rng.between(-1, 2))
+    size = (measures.span(design.grid, strip.from, strip.to) + edge).to_int_clamped(1, 1_000_000)
+    if rng.chance(0.5) { design.stock.push(size) } else { design.tall_stock.push(size) }
+  }
+
+  design
+}
+
+// Reads each fault's span back, as a designer would. Returns the words that came before the
+// numbers.
+fn check_spans(design: Coil) -> List<Text> {
+  find_faults(design).map(fault => {
+    :no_stocked_size(piece) = fault else panic("it only looks at sizes")
+    (_, some(span)) = fault.describe(design).cut_text(") ") else panic("it cites a line")
+    (words, some(number)) = span.trim_suffix(" mm").cut_last(' ') else panic("it gives a span")
+    printed = decimal.read(number, 3) else panic("a span is a number")
+    exact = measures.span(design.grid, piece.from, piece.to)
+    usable = if piece.fitting is :bend { design.stock + design.tall_stock } else { design.stock }
+    expect (F64(printed) - exact).abs() <= 0.5
+    if usable.any(size => (size - printed).abs() <= design.tolerance) {
+      expect words == if exact < F64(printed) { "spans just under" } else { "spans just over" }
+    } else {
+      expect words == "spans"
+    }
+
+    copy words
+  })
+}
+
+test "a fault's span is bare just when no size that the part could use would fit it" (seed: u64) {
+  _ = check_spans(nearly_stocked(seed))
+}
+
+test "the nearly stocked coils have bare spans, and spans just under and just over" {
+  var counts = Map<Text, Int>()
+  for seed in 0..300 {
+    for words in check_spans(nearly_stocked(u64(seed))) { counts.increment(words) }
+  }
+
+  expect counts.size == 3 and counts.all((_, count) => count >= 20)
 }
