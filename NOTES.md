@@ -22,6 +22,7 @@ None.
 11. In a coil that passes, refrigerant goes through a circuit line's tubes in just the order that it
     lists them.
 12. Repeating a connection's line further down a design never changes the list of circuits.
+13. A "no stocked size" fault never gives a bare span that a size the part could use would fit.
 
 ## Other rules
 - The longest branch may have 25% more tubes than the shortest, unless the design sets another limit.

@@ -141,6 +141,9 @@ tubes of a tall bend are drawn as `T` on its face, and then the legend has a lin
 | B | Two circuits or branches are too unequal in length. |
 | E | Every tube is listed as unused. This one isn't drawn. |
 
+An S fault rounds its span to three decimals. If a size that the part could use would fit the rounded
+span, it says which way the true one lies, as in "spans just under 25.403 mm" or "just over".
+
 ## Listing the parts
 
 With `--parts`, a coil that passes gets this list in place of the report. One with faults gets the
@@ -206,9 +209,10 @@ that the fewest bends are tall. Those, and the rest, are tested by examples and 
 | Whether branches are even | A model that compares every two ways between the same places. |
 | An imbalance's place, branches and lengths | A model that lists every path. |
 | Each fault's kind, its marks and tubes in the report, and each `T` | Those models, by reading the printed report back. |
+| An S fault's span, and its "just under" or "just over" | A model's span and the stock, by reading the fault back, where sizes nearly fit. |
 | The list of circuits | The model's flow, for the tubes and their order. Repeating a connection further down mustn't change it. |
 
-The wording of messages, and the lines that are drawn for bends, are tested by examples alone.
+The rest of the wording, and the lines that are drawn for bends, are tested by examples alone.
 
 The proofs cover the runs that finish. A few things are checked on every run instead: any index or
 arithmetic that isn't proved safe, and two answers from the graph library, about where the flow loops

@@ -2,6 +2,7 @@
 
 import ./coil { Coil, End, Face, Piece }
 import ./grid { Grid, Tube }
+import ./stock
 
 // A branch is known by its end at the split or the merge, and its length is in tubes.
 pub data Branch { end: End, length: Size }
@@ -98,10 +99,8 @@ pub fn Fault.describe(self, design: Coil) -> Text {
       "{end.describe(layout)} has {lines.size} connections ({cite(lines)})"
     :unused_but_connected(end, lines) =>
       "{end.describe(layout)} is connected ({cite(lines)}), but its tube is listed as unused"
-    :no_stocked_size(piece) => {
-      span = coil.millimeters(layout.rounded_distance(piece.from, piece.to))
-      "{piece.face.name} {piece.describe(layout)} spans {span}"
-    }
+    :no_stocked_size(piece) =>
+      "{piece.face.name} {piece.describe(layout)} spans {stock.describe_span(design, piece)}"
     :collision(a, b) => "{a.face.name} {a.describe(layout)} runs into {b.describe(layout)}"
     :sealed_loop(tubes) => "nothing leads into or out of {layout.names(tubes)}"
     :recirculation(tubes) => "flow goes round and round through {layout.names(tubes)}"

@@ -139,6 +139,21 @@ pub fn nearest_size(design: Coil, height: Height, a: Tube, b: Tube) -> Micromete
   nearest
 }
 
+// The span of a piece that no size fits. If it rounds to a span that one would fit, this says which
+// way the true span lies, so that the fault doesn't seem to deny a size that's in stock.
+pub fn describe_span(design: Coil, piece: Piece) -> Text {
+  rounded = design.grid.rounded_distance(piece.from, piece.to)
+  squared_rounded = (rounded * units_per_micrometer).pow(2)
+  heights: List<Height> = if piece.fitting is :bend { [:low, :tall] } else { [:low] }
+  seems_stocked = heights.any(height => {
+    design.sizes(height).any(size => fits(size, design.tolerance, squared_rounded))
+  })
+
+  if not seems_stocked { return coil.millimeters(rounded) }
+  is_under = squared_span(design.grid, piece.from, piece.to) < squared_rounded
+  "just {if is_under { "under" } else { "over" }} {coil.millimeters(rounded)}"
+}
+
 pub fn find_faults(design: Coil) -> List<Fault> {
   claim result.is_empty() == every connection in design.connections {
     every branch in connection.branches {
