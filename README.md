@@ -219,8 +219,18 @@ arithmetic that isn't proved safe, and two answers from the graph library, about
 and where branches meet. If one of those checks failed, the program would stop with exit code 101, and
 pass nothing.
 
-A sound coil of a million tubes takes a few seconds, even on one circuit line, with a manifold or with
-crossings all over it. Two things take time that grows with the square of their size. One is a tangle of long bends
-that overlap, where 100,000 take about ten seconds, or twice that if there's tall stock. The other is
-a mesh of unequal branches that keep splitting and merging with their neighbors, where 10,000 tubes
-take about a second.
+## Speed
+
+A sound coil of a million tubes takes a few seconds if its bends join nearby tubes, even on one
+circuit line, with a manifold or with crossings all over it. These take longer:
+
+| Design | Time |
+|-|-|
+| A sound coil of a million 0.5 mm tubes, with parallel bends that each span 30 pitches | About 26 s |
+| One bend line repeated 100,000 times | About 65 s |
+| A million tubes on one circuit line, in the order that their names sort as text | Over two minutes |
+| A tangle of 100,000 long bends that overlap | About 10 s, or twice that with tall stock |
+| A mesh of 10,000 tubes, whose unequal branches keep splitting and merging with their neighbors | About 1 s |
+| A manifold of 5,000 branches that a chain of merges collects, where each way is longer than the last | About 5 s |
+
+The times of the last three grow with the square of the number of bends or branches.
