@@ -1,6 +1,4 @@
-import ./samples { faults_in }
-
-const hairpin = "front inlet A1; back bend A1 A2; front outlet A2"
+import ./samples { faults_in, hairpin }
 
 expect faults_in(1, 2, hairpin, find_faults).is_empty()
 

@@ -1,10 +1,8 @@
-import ./samples { faults_in }
+import ./samples { faults_in, hairpin }
 
 fn path_faults(lines: Str) -> List<Text> {
   faults_in(2, 4, lines, sample => find_faults(sample, flow.follow(sample)))
 }
-
-const hairpin = "front inlet A1; back bend A1 A2; front outlet A2"
 
 expect path_faults(hairpin).is_empty()
 

@@ -4,11 +4,22 @@ import ./coil { Coil }
 import ./design
 import ./faults { Fault }
 
-// A design on a common grid, whose neighbors are all 25.4 mm apart. The lines are separated by
-// semicolons, and come first so that they're numbered from 1.
-pub fn design_text(rows: Int, tubes_per_row: Int, lines: Str) -> Text {
-  size = "rows {rows}\ntubes-per-row {tubes_per_row}"
-  "{lines.replace(";", "\n")}\n{size}\ntube-pitch 25.4\nrow-pitch 22\ndiameter 9.52\nstock 25.4\n"
+// The smallest sound circuit.
+pub const hairpin = "front inlet A1; back bend A1 A2; front outlet A2"
+
+// A design on a common grid, whose neighbors are all 25.4 mm apart. A semicolon also ends a line.
+// The given lines come first, so that they're numbered from 1.
+pub fn design_text(rows: Int, tubes_per_row: Int, lines: Str, stock: Str = "25.4") -> Text {
+  """
+    {lines.replace(";", "\n")}
+    rows {rows}
+    tubes-per-row {tubes_per_row}
+    tube-pitch 25.4
+    row-pitch 22
+    diameter 9.52
+    stock {stock}
+
+    """
 }
 
 pub fn coil_of(rows: Int, tubes_per_row: Int, lines: Str) -> Coil {
