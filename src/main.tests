@@ -68,6 +68,16 @@ test "a design that can't be read is neither passed nor failed" with scenarios {
   })
 }
 
+test "a setting that's given twice is refused, with both of its lines" with scenarios {
+  with_tool(() => {
+    expect run_command("-", input: design_text(1, 2, "circuit A1 A2") + "rows 2\n")
+      == CommandResult {
+        exit_code: 2,
+        stderr: "coilcheck: -: line 8: rows was already set on line 2\n",
+      }
+  })
+}
+
 const condenser: [u8] = embed "../examples/condenser.coil"
 const condenser_report: [u8] = embed "../examples/condenser.out"
 const faulty: [u8] = embed "../examples/faulty.coil"
