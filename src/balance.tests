@@ -1,4 +1,4 @@
-import ./model { Fork }
+import ./model { Parting }
 import ./random_coils { Collector, Mistakes, braided_coil, manifold, random_coil, woven_coil }
 import ./samples { faults_in }
 
@@ -91,21 +91,21 @@ test "the ways through a coil aren't counted one by one" {
   expect faults_in(3, 41, lines, sample => find_faults(sample, flow.follow(sample))).is_empty()
 }
 
-// Whether it names two of the fork's branches, by the least length of one and the most of the
+// Whether it names two of the parting's branches, by the least length of one and the most of the
 // other.
-fn Imbalance.is_measured_in(self, fork: Fork) -> Bool {
+fn Imbalance.is_measured_in(self, parting: Parting) -> Bool {
   @shorter.end.tube != @longer.end.tube
-    and fork.lengths_by(@shorter.end.tube).min() == @shorter.length
-    and fork.lengths_by(@longer.end.tube).max() == @longer.length
+    and parting.lengths_by(@shorter.end.tube).min() == @shorter.length
+    and parting.lengths_by(@longer.end.tube).max() == @longer.length
 }
 
 // Whether no branch that comes earlier in this order has the length of one that it names.
-fn Imbalance.names_first_of_equals(self, fork: Fork, order: [Int]) -> Bool {
+fn Imbalance.names_first_of_equals(self, parting: Parting, order: [Int]) -> Bool {
   (shorter, longer) = (Int(@shorter.end.tube), Int(@longer.end.tube))
   as_short =
-    order.first_where(tube => tube != longer and fork.lengths_by(tube).min() == @shorter.length)
+    order.first_where(tube => tube != longer and parting.lengths_by(tube).min() == @shorter.length)
   as_long =
-    order.first_where(tube => tube != shorter and fork.lengths_by(tube).max() == @longer.length)
+    order.first_where(tube => tube != shorter and parting.lengths_by(tube).max() == @longer.length)
   as_short == shorter and as_long == longer
 }
 
@@ -131,10 +131,11 @@ fn compare_with_model(design: Coil) -> List<Imbalance> {
   }
 
   paths = model.model_of(design).paths
-  splits = model.uneven_forks(paths, design.max_imbalance)
-  var merges = model.uneven_forks(paths.map(path => path.reversed()), design.max_imbalance)
+  splits = model.uneven_partings(paths, design.max_imbalance)
+  var merges = model.uneven_partings(paths.map(path => path.reversed()), design.max_imbalance)
   var expected = Set.of(
-    splits.map(fork => (fork.start, fork.meeting)) + merges.map(fork => (fork.meeting, fork.start))
+    splits.map(parting => (parting.start, parting.meeting))
+      + merges.map(parting => (parting.meeting, parting.start))
   )
 
   // A split that isn't named so far is named with its nearest uneven merge, if it has any.
@@ -144,7 +145,7 @@ fn compare_with_model(design: Coil) -> List<Imbalance> {
     order = model.downstream(design, entries.filter(entry => entry.tube == tube))
       .map(entry => Int(entry.tube))
     chosen = choices.min_by(
-      fork => order.find_where(other => fork.start == other) else panic("it's downstream")
+      parting => order.find_where(other => parting.start == other) else panic("it's downstream")
     ) else panic("there are some")
     expect found.any(
       one => one.limits() == (chosen.meeting, chosen.start)
@@ -163,11 +164,15 @@ fn compare_with_model(design: Coil) -> List<Imbalance> {
     expect longer.length * 100 > shorter.length * (100 + design.max_imbalance)
     if split is some(end) { expect exits.has(end) }
     if merge is some(end) { expect entries.has(end) }
-    if splits.first_where(fork => (fork.start, fork.meeting) == imbalance.limits()) is some(fork) {
-      expect imbalance.is_measured_in(fork) and entries.has(shorter.end) and entries.has(longer.end)
+    if splits.first_where(parting => (parting.start, parting.meeting) == imbalance.limits())
+        is some(parting) {
+      expect imbalance.is_measured_in(parting)
+        and entries.has(shorter.end)
+        and entries.has(longer.end)
     } else {
       expect merges.any(
-        fork => (fork.meeting, fork.start) == imbalance.limits() and imbalance.is_measured_in(fork)
+        parting => (parting.meeting, parting.start) == imbalance.limits()
+          and imbalance.is_measured_in(parting)
       )
       expect exits.has(shorter.end) and exits.has(longer.end)
     }
@@ -224,8 +229,8 @@ test "the woven coils often have their worst branches where not all of them meet
     paths = model.model_of(woven_coil(u64(seed))).paths
     limit = model.least_limit(paths) - 1
     if limit >= 0
-        and model.uneven_forks(paths, limit).is_empty()
-        and model.uneven_forks(paths.map(path => path.reversed()), limit).is_empty() {
+        and model.uneven_partings(paths, limit).is_empty()
+        and model.uneven_partings(paths.map(path => path.reversed()), limit).is_empty() {
       hidden_count += 1
     }
   }

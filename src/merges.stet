@@ -11,35 +11,36 @@ type Survey {
   lengths: List<Lengths>,  // to the outlets
   joins: Dominators,       // where all the ways from a node meet again
   lasts: List<Size>,       // the last pass of the longest stretch that begins at the node
-  // A merge's fork is the last place that all of its flow has passed. Of the merges from this node
-  // on that aren't their fork's join, this is the earliest fork's longest way to the outlets, or 0.
-  earliest_forks: List<Size>,
+  // A merge's origin is the last place that all of its flow has passed. Of the merges from this
+  // node on that aren't their origin's join, this is the earliest origin's longest way to the
+  // outlets, or 0.
+  earliest_origins: List<Size>,
 }
 
 fn Routes.survey(self) -> Survey {
   lengths = lengths_to_goal(@network)
   feeders = @network.reversed()
   joins = feeders.dominators(@sink)
-  forks = @network.dominators(@source)
+  origins = @network.dominators(@source)
   var lasts = List.filled_by(lengths.size, node => Size(node))
-  var earliest_forks = List.filled(lengths.size, Size(0))
+  var earliest_origins = List.filled(lengths.size, Size(0))
   for node in search.successors_first(@network) else panic("the network has no cycles") {
-    if joins.immediate_dominator(node) is some(join) and forks.immediate_dominator(join) == node {
+    if joins.immediate_dominator(node) is some(join) and origins.immediate_dominator(join) == node {
       lasts[node] = lasts[join]
     }
 
     if feeders.successors(node).size > 1
-        and forks.immediate_dominator(node) is some(fork)
-        and joins.immediate_dominator(fork) != node {
-      earliest_forks[node] = lengths[fork].most
+        and origins.immediate_dominator(node) is some(origin)
+        and joins.immediate_dominator(origin) != node {
+      earliest_origins[node] = lengths[origin].most
     }
 
     for next in @network.successors(node) {
-      earliest_forks[node] = max(earliest_forks[node], earliest_forks[next])
+      earliest_origins[node] = max(earliest_origins[node], earliest_origins[next])
     }
   }
 
-  Survey { lengths, joins, lasts, earliest_forks }
+  Survey { lengths, joins, lasts, earliest_origins }
 }
 
 // The split, and the stretches after it that may lead to an uneven merge before its join. Each is
@@ -59,13 +60,13 @@ fn Routes.stretches_after(self, survey: Survey, split: Size, max_imbalance: Perc
     (100 * spread).ceil_div(max_imbalance) + spread
   }
 
-  // Nor need it go where every merge's fork comes after the split, as down most manifolds.
+  // Nor need it go where every merge's origin comes after the split, as down most manifolds.
   search.region_after(split, first => {
     last = if first == split { split } else { survey.lasts[first] }
     @network.successors(last).map(next => Size(next)).filter(next => {
       survey.lengths[next].most > survey.lengths[join].most
         and survey.lengths[next].most >= at_split.most - reach
-        and survey.earliest_forks[next] >= at_split.most
+        and survey.earliest_origins[next] >= at_split.most
     })
   })
 }
@@ -113,10 +114,10 @@ fn Routes.uneven_merge_after(self, survey: Survey, split: Size, max_imbalance: P
   feeders = network.reversed()
   depths = survey.depths(nodes, feeders)
   ranks = tie_ranks(network, depths)
-  forks = network.dominators(0)
+  origins = network.dominators(0)
   merges = List
     .filled_by(nodes.size, at => at)
-    .filter(at => feeders.successors(at).size > 1 and forks.immediate_dominator(at) == 0)
+    .filter(at => feeders.successors(at).size > 1 and origins.immediate_dominator(at) == 0)
   for merge in merges.sorted_by(at => (depths[at].before.least, ranks[at])) {
     branches = feeders.successors(merge).sorted_by(at => (depths[at].through.least, ranks[at]))
     shortest =

@@ -143,38 +143,38 @@ pub fn connections_at(design: Coil, end: End) -> Int {
 
 // Ways that part unevenly after the tube `start`, each cut off before the tube where they all meet.
 // Where either is none, they run from the beginnings of their paths, or to the ends.
-pub data Fork { start: Int?, meeting: Int?, ways: List<List<Int>> }
+pub data Parting { start: Int?, meeting: Int?, ways: List<List<Int>> }
 
 // The lengths of the ways that begin with this tube.
-pub fn Fork.lengths_by(self, tube: Int) -> List<Int> {
+pub fn Parting.lengths_by(self, tube: Int) -> List<Int> {
   @ways.filter(way => way[0] == tube).map(way => way.size)
 }
 
-pub fn uneven_forks(paths: [List<Int>], limit: Int) -> List<Fork> {
+pub fn uneven_partings(paths: [List<Int>], limit: Int) -> List<Parting> {
   if paths.is_empty() { return [] }
-  var forks: List<Fork> = [Fork { start: none, meeting: none, ways: copy paths }]
+  var partings: List<Parting> = [Parting { start: none, meeting: none, ways: copy paths }]
   for tube in Set.of(paths.flat_map(path => copy path)) {
     ways = paths.filter_map(path => copy path[(try path.find(tube)) + 1..])
-    forks.push(Fork { start: tube, meeting: none, ways })
+    partings.push(Parting { start: tube, meeting: none, ways })
   }
 
-  forks.filter(fork => part_unevenly(fork.ways, limit)).map(fork => {
-    meeting =
-      fork.ways[0].first_where(tube => fork.ways.all(way => way.has(tube))) else return copy fork
-    ways = fork.ways.map(way => copy way[..way.find(meeting) else panic("it's shared")])
-    Fork { start: fork.start, meeting, ways }
+  partings.filter(parting => part_unevenly(parting.ways, limit)).map(parting => {
+    meeting = parting.ways[0].first_where(tube => parting.ways.all(way => way.has(tube)))
+      else return copy parting
+    ways = parting.ways.map(way => copy way[..way.find(meeting) else panic("it's shared")])
+    Parting { start: parting.start, meeting, ways }
   })
 }
 
 // The merges where only some of the ways from a tube meet, and are too unequal since that tube.
 // Each is seen from downstream, so it starts at its merge and its ways run backward.
-pub fn uneven_merges_after(paths: [List<Int>], tube: Int, limit: Int) -> List<Fork> {
+pub fn uneven_merges_after(paths: [List<Int>], tube: Int, limit: Int) -> List<Parting> {
   ways = paths.filter_map(path => path[(try path.find(tube)) + 1..].reversed())
-  uneven_forks(ways, limit)
+  uneven_partings(ways, limit)
     .filter(
-      fork => fork.meeting is none
-        and fork.start is some(merge)
+      parting => parting.meeting is none
+        and parting.start is some(merge)
         and not ways.all(way => way.has(merge))
     )
-    .map(fork => Fork { ..fork, meeting: tube })
+    .map(parting => Parting { ..parting, meeting: tube })
 }

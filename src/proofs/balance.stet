@@ -1,5 +1,6 @@
-// Why whole paths are even, if the branches of every fork are even as far as their join. The proof
-// needs nothing of the join but that it's nearer to the goal, so it doesn't rely on `dominators`.
+// Why whole paths are even, if the branches of every parting are even as far as their join. The
+// proof needs nothing of the join but that it's nearer to the goal, so it doesn't rely on
+// `dominators`.
 
 part of balance
 
@@ -72,24 +73,24 @@ spec fn are_even_until(
     )
 }
 
-spec fn is_even_fork(network: Graph, lengths: [Lengths], fork: Int, percent: Int) -> Bool {
+spec fn is_even_parting(network: Graph, lengths: [Lengths], parting: Int, percent: Int) -> Bool {
   every a: Int {
     every b: Int {
-      if search.has_edge(network, fork, a) and search.has_edge(network, fork, b) and a != b {
+      if search.has_edge(network, parting, a) and search.has_edge(network, parting, b) and a != b {
         any join in 0..lengths.size { are_even_until(lengths, a, b, join, percent) }
       }
     }
   }
 }
 
-spec fn are_even_forks(network: Graph, lengths: [Lengths], percent: Int) -> Bool {
+spec fn are_even_partings(network: Graph, lengths: [Lengths], percent: Int) -> Bool {
   percent >= 0
     and are_measured(network, lengths)
-    and every fork in 0..lengths.size { is_even_fork(network, lengths, fork, percent) }
+    and every parting in 0..lengths.size { is_even_parting(network, lengths, parting, percent) }
 }
 
 proof fn node_is_even(network: Graph, lengths: [Lengths], percent: Int, node: Int) {
-  require are_even_forks(network, lengths, percent), 0 <= node < lengths.size
+  require are_even_partings(network, lengths, percent), 0 <= node < lengths.size
   claim is_within(lengths[node].most, percent, lengths[node].least)
   decreases (lengths[node].most, 1)
 
@@ -108,15 +109,15 @@ proof fn branches_are_even(
   network: Graph,
   lengths: [Lengths],
   percent: Int,
-  fork: Int,
+  parting: Int,
   a: Int,
   b: Int,
 ) {
-  require are_even_forks(network, lengths, percent), 0 <= fork < lengths.size
-  require search.has_edge(network, fork, a), search.has_edge(network, fork, b)
+  require are_even_partings(network, lengths, percent), 0 <= parting < lengths.size
+  require search.has_edge(network, parting, a), search.has_edge(network, parting, b)
   require 0 <= a < lengths.size, 0 <= b < lengths.size
   claim is_within(lengths[b].most, percent, lengths[a].least)
-  decreases (lengths[fork].most, 0)
+  decreases (lengths[parting].most, 0)
 
   if a == b {
     node_is_even(network, lengths, percent, a)
@@ -131,20 +132,21 @@ proof fn branches_are_even(
   }
 }
 
-// Whether these are the nodes between the fork and the goal, on some way from one to the other.
-spec fn is_branch(network: Graph, fork: Int, goal: Int, nodes: [Int]) -> Bool {
+// Whether these are the nodes between the parting and the goal, on some way from one to the other.
+spec fn is_branch(network: Graph, parting: Int, goal: Int, nodes: [Int]) -> Bool {
   nodes.size > 0
-    and search.has_edge(network, fork, nodes[0])
+    and search.has_edge(network, parting, nodes[0])
     and search.has_edge(network, nodes[nodes.size - 1], goal)
     and every i in 1..nodes.size { search.has_edge(network, nodes[i - 1], nodes[i]) }
 }
 
 spec fn has_even_branches(network: Graph, goal: Int, percent: Int) -> Bool {
   opaque
-  every fork: Int {
+  every parting: Int {
     every a: Walk {
       every b: Walk {
-        if is_branch(network, fork, goal, a.nodes) and is_branch(network, fork, goal, b.nodes) {
+        if is_branch(network, parting, goal, a.nodes)
+            and is_branch(network, parting, goal, b.nodes) {
           is_within(a.nodes.size, percent, b.nodes.size)
         }
       }
@@ -155,40 +157,41 @@ spec fn has_even_branches(network: Graph, goal: Int, percent: Int) -> Bool {
 proof fn branch_is_bounded(
   network: Graph,
   lengths: [Lengths],
-  fork: Int,
+  parting: Int,
   goal: Int,
   nodes: [Int],
   at: Int,
 ) {
   require are_measured(network, lengths),
     is_last(network, goal),
-    is_branch(network, fork, goal, nodes)
+    is_branch(network, parting, goal, nodes)
   require 0 <= at < nodes.size
   claim 0 <= nodes[at] < lengths.size
     and lengths[nodes[at]].least <= nodes.size - at <= lengths[nodes[at]].most
   decreases nodes.size - at
 
   if at < nodes.size - 1 {
-    branch_is_bounded(network, lengths, fork, goal, nodes, at + 1)
+    branch_is_bounded(network, lengths, parting, goal, nodes, at + 1)
   }
 }
 
-proof fn even_forks_are_enough(network: Graph, lengths: [Lengths], goal: Int, percent: Int) {
-  require are_even_forks(network, lengths, percent), is_last(network, goal)
+proof fn even_partings_are_enough(network: Graph, lengths: [Lengths], goal: Int, percent: Int) {
+  require are_even_partings(network, lengths, percent), is_last(network, goal)
   claim has_even_branches(network, goal, percent)
 
-  prove every fork: Int {
+  prove every parting: Int {
     every a: Walk {
       every b: Walk {
-        if is_branch(network, fork, goal, a.nodes) and is_branch(network, fork, goal, b.nodes) {
+        if is_branch(network, parting, goal, a.nodes)
+            and is_branch(network, parting, goal, b.nodes) {
           is_within(a.nodes.size, percent, b.nodes.size)
         }
       }
     }
   } by {
-    branch_is_bounded(network, lengths, fork, goal, a.nodes, 0)
-    branch_is_bounded(network, lengths, fork, goal, b.nodes, 0)
-    branches_are_even(network, lengths, percent, fork, b.nodes[0], a.nodes[0])
+    branch_is_bounded(network, lengths, parting, goal, a.nodes, 0)
+    branch_is_bounded(network, lengths, parting, goal, b.nodes, 0)
+    branches_are_even(network, lengths, percent, parting, b.nodes[0], a.nodes[0])
     mul_monotonic(lengths[b.nodes[0]].least, b.nodes.size, 100 + percent)
   }
 }
