@@ -1,10 +1,19 @@
 // Compares the lengths, in tubes, of the branches that share a flow.
 //
-// Branches are measured from where they part to where they all meet again, so that a long shared
-// trunk can't hide a difference, and also to each merge where just some of them meet. All the
-// inlets count as one place, and so do all the outlets.
+// All the inlets count as one split, and all the outlets as one merge. A split's join is the first
+// place that all of its flow goes through, and a merge's origin is the last place that all of its
+// flow has been through. Branches are only measured between the places where they part and meet, so
+// that a long shared trunk can't hide a difference. That takes three searches:
+//
+// 1. `uneven_splits` measures from each split to its join. This is enough to keep whole paths even.
+// 2. `uneven_merges` measures from each merge back to its origin. Say that two short circuits merge
+//    into a long trunk, and a third has its own outlet. The first search measures all three to the
+//    outlets, so the trunk hides the difference between the two.
+// 3. `uneven_partial_merges` measures from each split to each merge where just some of its branches
+//    meet. Say that such a merge is also fed from elsewhere. Then it's before the split's join, and
+//    the split is after its origin, so both of the other searches measure too far.
 
-part merges, partings, proofs/balance
+part partial_merges, partings, proofs/balance
 
 import graph { Dominators, Graph }
 import ./coil { Coil, End, Percent }
@@ -79,19 +88,52 @@ fn Routes.new(traced: Flow) -> Routes {
   Routes { network: search.graph_of(sink + 1, edges), source, sink }
 }
 
-fn Routes.imbalance(self, from: Int, to: Int, shorter: Branch, longer: Branch) -> Fault {
-  :imbalance(Imbalance {
+fn Routes.imbalance(self, from: Int, to: Int, shorter: Branch, longer: Branch) -> Imbalance {
+  Imbalance {
     split: if from == @source { none } else { End.from_number(from).opposite() },
     merge: if to == @sink { none } else { End.from_number(to) },
     shorter,
     longer,
-  })
+  }
 }
 
 fn Way.at_entry(self) -> Branch { Branch { end: End.from_number(@node), length: @length } }
 
 fn Way.at_exit(self) -> Branch {
   Branch { end: End.from_number(@node).opposite(), length: @length }
+}
+
+fn Routes.uneven_splits(self, max_imbalance: Percent) -> List<Imbalance> {
+  claim if result.is_empty() and is_last(@network, @sink) {
+    has_even_branches(@network, @sink, max_imbalance)
+  }
+
+  uneven_partings(@network, @sink, max_imbalance).map(uneven => {
+    UnevenParting { parting: split, join, shorter, longer } = uneven
+    @imbalance(split, join, shorter.at_entry(), longer.at_entry())
+  })
+}
+
+// Against the flow, ways part at each merge, and join at its origin.
+fn Routes.uneven_merges(self, max_imbalance: Percent) -> List<Imbalance> {
+  uneven_partings(@network.reversed(), @source, max_imbalance).map(uneven => {
+    UnevenParting { parting: merge, join: origin, shorter, longer } = uneven
+    @imbalance(origin, merge, shorter.at_exit(), longer.at_exit())
+  })
+}
+
+// Leaves out the imbalances whose split and merge are those of a known one.
+fn at_new_places(found: [Imbalance], known: [Imbalance]) -> List<Imbalance> {
+  places = Set.of(known.map(imbalance => (imbalance.split, imbalance.merge)))
+  found.filter(imbalance => not places.has((imbalance.split, imbalance.merge)))
+}
+
+// The splits that none of these imbalances begins at.
+fn Routes.other_splits(self, known: [Imbalance]) -> List<Int> {
+  named = Set.of(known.filter_map(imbalance => imbalance.split.map(end => end.opposite().number())))
+  List
+    .filled_by(@source, pass => pass)
+    .filter(pass => search.successors(@network, pass).size > 1 and not named.has(pass))
 }
 
 // A crowded end or a recirculation leaves the branches undefined, so nothing is compared until
@@ -108,27 +150,15 @@ pub fn find_faults(design: Coil, traced: Flow) -> List<Fault> {
   routes = Routes(traced)
   if traced.recirculates and routes.network.cycles().any(cycle => cycle is not none) { return [] }
 
-  var found = List<Fault>(), reported = Set<(Int, Int)>()
-  for split in uneven_partings(routes.network, routes.sink, design.max_imbalance) {
-    reported.add((split.parting, split.join))
-    found.push(
-      routes.imbalance(split.parting, split.join, split.shorter.at_entry(), split.longer.at_entry())
-    )
-  }
-
+  var found = routes.uneven_splits(design.max_imbalance)
   prove if found.is_empty() { has_even_paths(design) } by {
     paths_are_branches(design, traced, routes)
   }
 
-  // Seen from downstream, a merge is a parting too.
-  for merge in uneven_partings(routes.network.reversed(), routes.source, design.max_imbalance) {
-    if reported.has((merge.join, merge.parting)) { continue }
-    reported.add((merge.join, merge.parting))
-    found.push(
-      routes.imbalance(merge.join, merge.parting, merge.shorter.at_exit(), merge.longer.at_exit())
-    )
-  }
+  // Both searches find the same branches if a split's join is a merge whose origin is that split.
+  found.append(at_new_places(routes.uneven_merges(design.max_imbalance), found))
 
-  named = Set.of(reported.map(((split, _)) => split))
-  found + routes.uneven_merges(named, design.max_imbalance)
+  // The last search is the slowest, so it's spared the splits that already have to be mended.
+  found.append(routes.uneven_partial_merges(routes.other_splits(found), design.max_imbalance))
+  found.map(imbalance => Fault.imbalance(imbalance))
 }

@@ -109,7 +109,12 @@ fn tie_ranks(network: Graph, depths: [Depth]) -> List<Size> {
 
 // Finds the nearest merge before the join where some of a split's branches meet unevenly. Only the
 // flow from this split is kept, so that the merge is measured back to it and no further.
-fn Routes.uneven_merge_after(self, survey: Survey, split: Size, max_imbalance: Percent) -> Fault? {
+fn Routes.uneven_merge_after(
+  self,
+  survey: Survey,
+  split: Size,
+  max_imbalance: Percent,
+) -> Imbalance? {
   Region { network, nodes } = try @stretches_after(survey, split, max_imbalance)
   feeders = network.reversed()
   depths = survey.depths(nodes, feeders)
@@ -131,11 +136,8 @@ fn Routes.uneven_merge_after(self, survey: Survey, split: Size, max_imbalance: P
   none
 }
 
-// Looks for an uneven merge after each split that no fault names yet.
-fn Routes.uneven_merges(self, named: Set<Int>, max_imbalance: Percent) -> List<Fault> {
-  splits = List
-    .filled_by(@source, pass => pass)
-    .filter(pass => search.successors(@network, pass).size > 1 and not named.has(pass))
+// Finds at most one imbalance for each of these splits.
+fn Routes.uneven_partial_merges(self, splits: [Int], max_imbalance: Percent) -> List<Imbalance> {
   if splits.is_empty() { return [] }
 
   survey = @survey()
