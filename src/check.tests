@@ -2,7 +2,6 @@
 
 import random
 import ./drawing
-import ./faults { Kind }
 import ./measures
 import ./model { is_balanced, is_wired_soundly, model_of }
 import ./random_coils { Mistake, Mistakes, random_coil }
@@ -10,15 +9,15 @@ import ./report
 import ./sound_coils { sound_coil }
 
 // These coils are laid out with no thought for the factory, so sizes and collisions are left aside.
-fn flow_faults(design: Coil) -> List<Kind> {
-  examine(design).faults
-    .map(fault => fault.kind())
-    .filter(kind => kind is not :no_size | :collision)
+fn flow_faults(design: Coil) -> List<Fault> {
+  examine(design).faults.filter(fault => fault is not :no_stocked_size(_) | :collision(_, _))
 }
+
+fn letters_of(found: [Fault]) -> Set<u8> { Set.of(found.map(fault => fault.letter)) }
 
 test "the wiring passes just when the model finds it sound" (seed: u64, mistakes: Mistakes) {
   design = random_coil(seed, mistakes)
-  expect flow_faults(design).all(kind => kind is :imbalance)
+  expect flow_faults(design).all(fault => fault is :imbalance(_))
     == is_wired_soundly(design, model_of(design))
 }
 
@@ -50,31 +49,27 @@ test "every fault is listed, and marked on its face" (seed: u64, mistakes: Mista
 }
 
 test "the random coils include every kind of fault in the flow, and sound ones with merges" {
-  var kinds = Set<Kind>(), sound_count = 0
+  var letters = Set<u8>(), sound_count = 0
   for seed in 0..400 {
-    kinds.extend(flow_faults(random_coil(u64(seed), [
-      Mistake.all[seed % 5],
-      Mistake.all[seed / 5 % 5],
-    ])))
+    mistakes = [Mistake.all[seed % 5], Mistake.all[seed / 5 % 5]]
+    letters.add_all(letters_of(flow_faults(random_coil(u64(seed), mistakes))))
     design = random_coil(u64(seed), [])
     if flow_faults(design).is_empty() and design.connections.any(c => c.fitting is :merge) {
       sound_count += 1
     }
   }
 
-  expect Kind.all.filter(kind => not kinds.has(kind)) == [:empty, :not_unused, :no_size, :collision]
+  expect letters == Set.of("FOCLRWDNB".bytes)
   expect sound_count >= 20
 }
-
-fn kinds_in(design: Coil) -> Set<Kind> { Set.of(examine(design).faults.map(fault => fault.kind())) }
 
 test "a sound coil passes every check, until its limit or its stock is cut" (seed: u64) {
   var rng = random.new(seed)
   design = sound_coil(edit rng)
   expect examine(design).passes()
   if design.max_imbalance > 0 {
-    expect kinds_in(Coil { ..design, max_imbalance: design.max_imbalance - 1 }).keys()
-      == [:imbalance]
+    strict = Coil { ..design, max_imbalance: design.max_imbalance - 1 }
+    expect letters_of(examine(strict).faults).keys() == ['B']
   }
 
   for size in design.stock {

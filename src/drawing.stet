@@ -2,7 +2,7 @@
 
 import ./canvas { Canvas, Cell }
 import ./coil { Coil, End, Face, Fitting, Piece }
-import ./faults { Fault, Kind }
+import ./faults { Fault }
 import ./grid { Grid, Tube }
 
 // These are equal, so that a bend to a neighbor in the next row is a clean diagonal.
@@ -49,12 +49,16 @@ fn symbols(design: Coil, tall: Set<Piece>, face: Face) -> List<u8> {
   by_tube
 }
 
-fn kinds_by_tube(found: [Fault], face: Face) -> Map<Tube, List<Kind>> {
-  var by_tube = Map<Tube, List<Kind>>()
+// A kind of fault, as it shows at a tube.
+data Sign { rank: u8, letter: u8 }
+
+fn signs_by_tube(found: [Fault], face: Face) -> Map<Tube, List<Sign>> {
+  var by_tube = Map<Tube, List<Sign>>()
   for fault in found {
     for end in fault.places() {
       if end.face == face {
-        by_tube.get_or_insert(end.tube, []).push_unique(fault.kind())
+        by_tube.get_or_insert(end.tube, [])
+          .push_unique(Sign { rank: fault.rank, letter: fault.letter })
       }
     }
   }
@@ -62,9 +66,9 @@ fn kinds_by_tube(found: [Fault], face: Face) -> Map<Tube, List<Kind>> {
   by_tube
 }
 
-fn mark(kinds: [Kind]) -> Text {
-  letters = kinds.sorted_by(kind => Int(kind)).map(kind => kind.letter)
-  if letters.size <= 2 { "[{letters.join("")}]" } else { "[{letters[0]}+]" }
+fn mark(signs: [Sign]) -> List<u8> {
+  letters = signs.sorted_by(sign => sign.rank).map(sign => sign.letter)
+  if letters.size <= 2 { concat(["[", letters, "]"]) } else { concat(["[", letters[..1], "+]"]) }
 }
 
 fn cell_of(layout: Grid, tube: Tube) -> Cell {
@@ -99,7 +103,7 @@ fn Band.ruler(self, layout: Grid, row: Int) -> Text {
   ruler
 }
 
-type Picture { layout: Grid, bends: Canvas, symbols: List<u8>, kinds: Map<Tube, List<Kind>> }
+type Picture { layout: Grid, bends: Canvas, symbols: List<u8>, signs: Map<Tube, List<Sign>> }
 
 // The tubes are drawn after the band is cut out, so that no mark is cut in two.
 fn Picture.draw_band(self, band: Band) -> Canvas {
@@ -111,7 +115,7 @@ fn Picture.draw_band(self, band: Band) -> Canvas {
     for position in band.first..band.end {
       tube = @layout.tube_at(row, position)
       center = cell_of(@layout, tube)
-      label = if @kinds.get(tube) is some(kinds) { mark(kinds) } else { "" }
+      label = if @signs.get(tube) is some(signs) { mark(signs) } else { [] }
       drawn.write(Cell { ..center, column: center.column - left }, concat([
         [@symbols[tube]],
         label,
@@ -149,7 +153,7 @@ pub fn draw(design: Coil, tall: Set<Piece>, found: [Fault], face: Face) -> Text 
     layout,
     bends: draw_bends(design, face),
     symbols: symbols(design, tall, face),
-    kinds: kinds_by_tube(found, face),
+    signs: signs_by_tube(found, face),
   }
 
   var bands = List<Text>()

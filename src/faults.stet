@@ -10,52 +10,21 @@ pub data Branch { end: End, length: Size }
 // With no split the branches begin at the inlets, and with no merge they finish at the outlets.
 pub data Imbalance { split: End?, merge: End?, shorter: Branch, longer: Branch }
 
-pub type Fault =
-  | no_tubes_used
-  | forgotten_tube(Tube)
-  | open_end(End)
-  | crowded_end(End, lines: List<Int>)
-  | unused_but_connected(End, lines: List<Int>)
-  | no_stocked_size(Piece)
-  | collision(Piece, Piece)
-  | sealed_loop(List<Tube>)
-  | recirculation(List<Tube>)
-  | opposed_flow(End, line: Int)
-  | dead_end(List<Tube>)
-  | unfed(List<Tube>)
-  | imbalance(Imbalance)
-
-// The letter marks a fault on the drawing. Faults are listed in this order, causes before effects.
-pub table Kind  | letter: Str | title: Str {
-  empty         | "E"         | "empty coil"
-  forgotten     | "F"         | "forgotten tube"
-  open_end      | "O"         | "open end"
-  crowded_end   | "C"         | "crowded end"
-  not_unused    | "U"         | "unused tube in use"
-  no_size       | "S"         | "no stocked size"
-  collision     | "X"         | "collision"
-  sealed_loop   | "L"         | "sealed loop"
-  recirculation | "R"         | "recirculation"
-  opposed_flow  | "W"         | "opposed flow"
-  dead_end      | "D"         | "dead end"
-  unfed         | "N"         | "no supply"
-  imbalance     | "B"         | "imbalance"
-}
-
-pub table Fault.kind(self) -> Kind {
-  :no_tubes_used              => :empty
-  :forgotten_tube(_)          => :forgotten
-  :open_end(_)                => :open_end
-  :crowded_end(_, _)          => :crowded_end
-  :unused_but_connected(_, _) => :not_unused
-  :no_stocked_size(_)         => :no_size
-  :collision(_, _)            => :collision
-  :sealed_loop(_)             => :sealed_loop
-  :recirculation(_)           => :recirculation
-  :opposed_flow(_, _)         => :opposed_flow
-  :dead_end(_)                => :dead_end
-  :unfed(_)                   => :unfed
-  :imbalance(_)               => :imbalance
+// The letter marks a fault on the drawing. Faults are listed by rank, causes before effects.
+pub table Fault                               | rank: u8 | letter: u8 | title: Str {
+  no_tubes_used                               | 1        | 'E'        | "empty coil"
+  forgotten_tube(Tube)                        | 2        | 'F'        | "forgotten tube"
+  open_end(End)                               | 3        | 'O'        | "open end"
+  crowded_end(End, lines: List<Int>)          | 4        | 'C'        | "crowded end"
+  unused_but_connected(End, lines: List<Int>) | 5        | 'U'        | "unused tube in use"
+  no_stocked_size(Piece)                      | 6        | 'S'        | "no stocked size"
+  collision(Piece, Piece)                     | 7        | 'X'        | "collision"
+  sealed_loop(List<Tube>)                     | 8        | 'L'        | "sealed loop"
+  recirculation(List<Tube>)                   | 9        | 'R'        | "recirculation"
+  opposed_flow(End, line: Int)                | 10       | 'W'        | "opposed flow"
+  dead_end(List<Tube>)                        | 11       | 'D'        | "dead end"
+  unfed(List<Tube>)                           | 12       | 'N'        | "no supply"
+  imbalance(Imbalance)                        | 13       | 'B'        | "imbalance"
 }
 
 fn both_ends(tube: Tube) -> List<End> { Face.all.map(face => End { tube, face }) }

@@ -14,8 +14,8 @@ fn heading(design: Coil) -> Text {
 
 fn fault_list(design: Coil, found: [Fault]) -> Text {
   var text = "Faults\n"
-  for fault in found.sorted_by(each_fault => Int(each_fault.kind())) {
-    text.add("  [{fault.kind().letter}] {fault.kind().title}: {fault.describe(design)}\n")
+  for fault in found.sorted_by(each_fault => each_fault.rank) {
+    text.add("  [{Char(fault.letter)}] {fault.title}: {fault.describe(design)}\n")
   }
 
   text
