@@ -10,7 +10,7 @@ import ./sound_coils { sound_coil }
 
 // These coils are laid out with no thought for the factory, so sizes and collisions are left aside.
 fn flow_faults(design: Coil) -> List<Fault> {
-  examine(design).faults.filter(fault => fault is not :no_stocked_size(_) | :collision(_, _))
+  examine(design).faults.filter(fault => fault is not :no_stocked_size(_, _) | :collision(_, _))
 }
 
 fn letters_of(found: [Fault]) -> Set<u8> { Set.of(found.map(fault => fault.letter)) }
@@ -38,7 +38,7 @@ test "every fault is listed, and marked on its face" (seed: u64, mistakes: Mista
   findings = examine(design)
   text = report.write(design, findings)
   for fault in findings.faults {
-    expect text.contains(fault.describe(design)) and not fault.places().is_empty()
+    expect text.contains(fault.describe(design.grid)) and not fault.places().is_empty()
   }
 
   for face in Face.all {

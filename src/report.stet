@@ -15,7 +15,7 @@ fn heading(design: Coil) -> Text {
 fn fault_list(design: Coil, found: [Fault]) -> Text {
   var text = "Faults\n"
   for fault in found.sorted_by(each_fault => each_fault.rank) {
-    text.add("  [{Char(fault.letter)}] {fault.title}: {fault.describe(design)}\n")
+    text.add("  [{Char(fault.letter)}] {fault.title}: {fault.describe(design.grid)}\n")
   }
 
   text

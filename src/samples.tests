@@ -34,5 +34,5 @@ pub fn faults_in(
   find: fn(Coil) -> List<Fault>,
 ) -> List<Text> {
   sample = coil_of(rows, tubes_per_row, lines)
-  find(sample).map(fault => "{fault.title}: {fault.describe(sample)}")
+  find(sample).map(fault => "{fault.title}: {fault.describe(sample.grid)}")
 }

@@ -1,7 +1,7 @@
 // Checks that a stocked size spans each bend, and each leg of a split or a merge.
 
 import ./coil { Coil, Height, Piece }
-import ./faults { Fault }
+import ./faults { Fault, Span }
 import ./grid { Grid, Micrometers, Tube, units_per_micrometer }
 
 // The square of twice the distance between two tubes, in micrometers. It's worked out from the
@@ -141,7 +141,7 @@ pub fn nearest_size(design: Coil, height: Height, a: Tube, b: Tube) -> Micromete
 
 // The span of a piece that no size fits. If it rounds to a span that one would fit, this says which
 // way the true span lies, so that the fault doesn't seem to deny a size that's in stock.
-pub fn describe_span(design: Coil, piece: Piece) -> Text {
+fn span_of(design: Coil, piece: Piece) -> Span {
   rounded = design.grid.rounded_distance(piece.from, piece.to)
   squared_rounded = (rounded * units_per_micrometer).pow(2)
   heights: List<Height> = if piece.fitting is :bend { [:low, :tall] } else { [:low] }
@@ -149,9 +149,9 @@ pub fn describe_span(design: Coil, piece: Piece) -> Text {
     design.sizes(height).any(size => fits(size, design.tolerance, squared_rounded))
   })
 
-  if not seems_stocked { return coil.millimeters(rounded) }
+  if not seems_stocked { return Span { rounded, side: none } }
   is_under = squared_span(design.grid, piece.from, piece.to) < squared_rounded
-  "just {if is_under { "under" } else { "over" }} {coil.millimeters(rounded)}"
+  Span { rounded, side: if is_under { :under } else { :over } }
 }
 
 pub fn find_faults(design: Coil) -> List<Fault> {
@@ -167,7 +167,10 @@ pub fn find_faults(design: Coil) -> List<Fault> {
     for branch in connection.branches {
       has_size = has_size_for(design, :low, connection.stem, branch)
         or (connection.fitting is :bend and has_size_for(design, :tall, connection.stem, branch))
-      if not has_size { found.push(:no_stocked_size(connection.piece_to(branch))) }
+      if not has_size {
+        piece = connection.piece_to(branch)
+        found.push(:no_stocked_size(piece, span_of(design, piece)))
+      }
     }
   }
 

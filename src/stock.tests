@@ -70,8 +70,8 @@ fn nearly_stocked(seed: u64) -> Coil {
 // numbers.
 fn check_spans(design: Coil) -> List<Text> {
   find_faults(design).map(fault => {
-    :no_stocked_size(piece) = fault else panic("it only looks at sizes")
-    (_, some(span)) = fault.describe(design).cut_text(") ") else panic("it cites a line")
+    :no_stocked_size(piece, _) = fault else panic("it only looks at sizes")
+    (_, some(span)) = fault.describe(design.grid).cut_text(") ") else panic("it cites a line")
     (words, some(number)) = span.trim_suffix(" mm").cut_last(' ') else panic("it gives a span")
     printed = decimal.read(number, 3) else panic("a span is a number")
     exact = measures.span(design.grid, piece.from, piece.to)
