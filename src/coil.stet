@@ -155,6 +155,9 @@ pub fn Piece.describe(self, grid: Grid) -> Text {
 
 pub type Height = low | tall
 
+// A bend may be of either height, but the legs of a split or a merge are always low.
+pub fn Fitting.can_be(self, height: Height) -> Bool { height is :low or self is :bend }
+
 pub type Percent = Int where it >= 0
 
 pub data Coil {

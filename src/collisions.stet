@@ -206,7 +206,7 @@ pub fn collide(a: Segment, b: Segment, width: Gap) -> Bool {
 pub fn Footprint.can_cross_over(self, under: Footprint, width: Gap) -> Bool {
   claim result == has_room_under(self, under, width)
 
-  @piece.fitting is :bend
+  @piece.fitting.can_be(:tall)
     and under.piece.fitting is not :inlet | :outlet
     and not under.path.is_within(width, @path.from)
     and not under.path.is_within(width, @path.to)

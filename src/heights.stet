@@ -126,11 +126,9 @@ fn plans_from_stock(design: Coil, placed: [Footprint]) -> Plans {
         and is_ruled_out[2 * k + 1] != may_be(design, placed[k].piece, true)
     }
 
-    piece = footprint.piece
-    may_be_tall = piece.fitting is :bend and stock.has_size_for(design, :tall, piece.from, piece.to)
+    may_be_tall = stock.has_size_for(design, :tall, footprint.piece)
     is_ruled_out[as_tall(at)] = not may_be_tall
-    is_ruled_out[as_low(at)] =
-      may_be_tall and not stock.has_size_for(design, :low, piece.from, piece.to)
+    is_ruled_out[as_low(at)] = may_be_tall and not stock.has_size_for(design, :low, footprint.piece)
   }
 
   Plans { options: UnionFind.new(), is_ruled_out }

@@ -1,6 +1,6 @@
 // Checks that a stocked size spans each bend, and each leg of a split or a merge.
 
-import ./coil { Coil, Height, Piece }
+import ./coil { Coil, Fitting, Height, Piece }
 import ./faults { Fault, Span }
 import ./grid { Grid, Micrometers, Tube, units_per_micrometer }
 
@@ -69,11 +69,19 @@ fn fits(size: Micrometers, tolerance: Micrometers, squared_distance: Int) -> Boo
   least * least <= squared_distance <= most * most
 }
 
-pub fn has_size_for(design: Coil, height: Height, a: Tube, b: Tube) -> Bool {
-  claim result == is_stocked(design, height, a, b)
+// Whether a size that the fitting could use at this height would fit the distance.
+fn has_size(design: Coil, fitting: Fitting, height: Height, squared_distance: Int) -> Bool {
+  fitting.can_be(height)
+    and design.sizes(height).any(size => fits(size, design.tolerance, squared_distance))
+}
 
-  squared_distance = squared_span(design.grid, a, b)
-  design.sizes(height).any(size => fits(size, design.tolerance, squared_distance))
+// Whether the piece could be made at this height, from a size that's in stock.
+pub fn has_size_for(design: Coil, height: Height, piece: Piece) -> Bool {
+  claim result
+    == ((height is :low or piece.fitting is :bend)
+      and is_stocked(design, height, piece.from, piece.to))
+
+  has_size(design, piece.fitting, height, squared_span(design.grid, piece.from, piece.to))
 }
 
 // Whether the distance is on the first size's side of the point halfway between the two. At that
@@ -144,11 +152,7 @@ pub fn nearest_size(design: Coil, height: Height, a: Tube, b: Tube) -> Micromete
 fn span_of(design: Coil, piece: Piece) -> Span {
   rounded = design.grid.rounded_distance(piece.from, piece.to)
   squared_rounded = (rounded * units_per_micrometer).pow(2)
-  heights: List<Height> = if piece.fitting is :bend { [:low, :tall] } else { [:low] }
-  seems_stocked = heights.any(height => {
-    design.sizes(height).any(size => fits(size, design.tolerance, squared_rounded))
-  })
-
+  seems_stocked = Height.all.any(height => has_size(design, piece.fitting, height, squared_rounded))
   if not seems_stocked { return Span { rounded, side: none } }
   is_under = squared_span(design.grid, piece.from, piece.to) < squared_rounded
   Span { rounded, side: if is_under { :under } else { :over } }
@@ -165,10 +169,8 @@ pub fn find_faults(design: Coil) -> List<Fault> {
   var found = List<Fault>()
   for connection in design.connections {
     for branch in connection.branches {
-      has_size = has_size_for(design, :low, connection.stem, branch)
-        or (connection.fitting is :bend and has_size_for(design, :tall, connection.stem, branch))
-      if not has_size {
-        piece = connection.piece_to(branch)
+      piece = connection.piece_to(branch)
+      if not Height.all.any(height => has_size_for(design, height, piece)) {
         found.push(:no_stocked_size(piece, span_of(design, piece)))
       }
     }
