@@ -18,13 +18,13 @@ spec fn is_center(layout: Grid, tube: Int, point: Point) -> Bool {
 }
 
 // Whether this is the connection, or one of its legs, with its center line.
-spec fn is_strip_of(layout: Grid, connection: Connection, strip: Footprint) -> Bool {
+spec fn is_strip_of(layout: Grid, connection: Connection, strip: Strip) -> Bool {
   coil.is_piece_of(connection, strip.piece)
     and is_center(layout, strip.piece.from, strip.path.from)
     and is_center(layout, strip.piece.to, strip.path.to)
 }
 
-pub spec fn is_strip(design: Coil, face: Face, strip: Footprint) -> Bool {
+pub spec fn is_strip(design: Coil, face: Face, strip: Strip) -> Bool {
   any connection in design.connections {
     connection.face == face and is_strip_of(design.grid, connection, strip)
   }
@@ -47,7 +47,7 @@ spec fn runs_over(path: Segment, point: Point, width: Int) -> Bool {
 }
 
 // Whether the first, if it were tall, would leave room for the second to pass under it.
-pub spec fn has_room_under(over: Footprint, under: Footprint, width: Int) -> Bool {
+pub spec fn has_room_under(over: Strip, under: Strip, width: Int) -> Bool {
   opaque
   over.piece.fitting is :bend
     and under.piece.fitting is :bend | :split | :merge
@@ -55,25 +55,19 @@ pub spec fn has_room_under(over: Footprint, under: Footprint, width: Int) -> Boo
     and not passes_within(under.path, over.path.to, width)
 }
 
-pub spec fn may_overlap(
-  a: Footprint,
-  is_a_tall: Bool,
-  b: Footprint,
-  is_b_tall: Bool,
-  width: Int,
-) -> Bool {
+pub spec fn may_overlap(a: Strip, is_a_tall: Bool, b: Strip, is_b_tall: Bool, width: Int) -> Bool {
   (is_a_tall and not is_b_tall and has_room_under(a, b, width))
     or (is_b_tall and not is_a_tall and has_room_under(b, a, width))
 }
 
 // Whether the two overlap, and their heights don't allow it.
-pub spec fn clash(tall: Set<Piece>, a: Footprint, b: Footprint, width: Int) -> Bool {
+pub spec fn clash(tall: Set<Piece>, a: Strip, b: Strip, width: Int) -> Bool {
   overlap(a.path, b.path, width)
     and not may_overlap(a, tall.has(a.piece), b, tall.has(b.piece), width)
 }
 
 // Whether the fault is a collision between two of these strips, which really do clash.
-spec fn is_clash_among(fault: Fault, placed: [Footprint], tall: Set<Piece>, width: Int) -> Bool {
+spec fn is_clash_among(fault: Fault, placed: [Strip], tall: Set<Piece>, width: Int) -> Bool {
   opaque
   fault is :collision(first, second) and any a in placed {
     any b in placed {
@@ -85,8 +79,8 @@ spec fn is_clash_among(fault: Fault, placed: [Footprint], tall: Set<Piece>, widt
 // The same, for any two strips of the design.
 pub spec fn is_clash(fault: Fault, design: Coil, tall: Set<Piece>) -> Bool {
   opaque
-  fault is :collision(first, second) and any a: Footprint {
-    any b: Footprint {
+  fault is :collision(first, second) and any a: Strip {
+    any b: Strip {
       is_strip(design, first.face, a)
         and is_strip(design, first.face, b)
         and a.piece == first
@@ -98,8 +92,8 @@ pub spec fn is_clash(fault: Fault, design: Coil, tall: Set<Piece>) -> Bool {
 
 pub spec fn has_no_collision(design: Coil, tall: Set<Piece>, face: Face) -> Bool {
   opaque
-  every a: Footprint {
-    every b: Footprint {
+  every a: Strip {
+    every b: Strip {
       if is_strip(design, face, a) and is_strip(design, face, b) {
         not clash(tall, a, b, 2 * design.grid.diameter)
       }
@@ -109,14 +103,14 @@ pub spec fn has_no_collision(design: Coil, tall: Set<Piece>, face: Face) -> Bool
 
 // Whether the strip fills the path at this height above the face. An inlet or an outlet stands up
 // through both heights, and a tall bend comes down through the low one at each of its tubes.
-spec fn fills(tall: Set<Piece>, strip: Footprint, height: Height, path: Segment) -> Bool {
+spec fn fills(tall: Set<Piece>, strip: Strip, height: Height, path: Segment) -> Bool {
   if strip.piece.fitting is :inlet | :outlet { return path == strip.path }
   if not tall.has(strip.piece) { return height is :low and path == strip.path }
   if height is :tall { return path == strip.path }
   path.from == path.to and ends_at(strip.path, path.from)
 }
 
-spec fn need_same_space(tall: Set<Piece>, a: Footprint, b: Footprint, width: Int) -> Bool {
+spec fn need_same_space(tall: Set<Piece>, a: Strip, b: Strip, width: Int) -> Bool {
   opaque
   any height: Height {
     any here: Segment {
@@ -136,8 +130,8 @@ pub spec fn keeps_connections_apart(design: Coil, tall: Set<Piece>) -> Bool {
   every i in 0..design.connections.size {
     every j in 0..i {
       (first, second) = (design.connections[i], design.connections[j])
-      first.face != second.face or every a: Footprint {
-        every b: Footprint {
+      first.face != second.face or every a: Strip {
+        every b: Strip {
           if is_strip_of(design.grid, first, a) and is_strip_of(design.grid, second, b) {
             not need_same_space(tall, a, b, 2 * design.grid.diameter)
           }
@@ -147,7 +141,8 @@ pub spec fn keeps_connections_apart(design: Coil, tall: Set<Piece>) -> Bool {
   }
 }
 
-pub data Footprint { piece: Piece, path: Segment }
+// A piece, and the center line of the strip that it covers.
+pub data Strip { piece: Piece, path: Segment }
 
 fn center_of(layout: Grid, tube: Tube) -> Point {
   claim is_center(layout, tube, result)
@@ -155,34 +150,34 @@ fn center_of(layout: Grid, tube: Tube) -> Point {
   layout.center(tube)
 }
 
-fn footprints_of(layout: Grid, connection: Connection) -> List<Footprint> {
-  claim every strip: Footprint { result.has(strip) == is_strip_of(layout, connection, strip) }
+fn strips_of(layout: Grid, connection: Connection) -> List<Strip> {
+  claim every strip: Strip { result.has(strip) == is_strip_of(layout, connection, strip) }
 
-  connection.pieces().map(piece => Footprint {
+  connection.pieces().map(piece => Strip {
     piece,
     path: Segment { from: center_of(layout, piece.from), to: center_of(layout, piece.to) },
   })
 }
 
-fn footprints(design: Coil, face: Face) -> List<Footprint> {
-  claim every strip: Footprint { result.has(strip) == is_strip(design, face, strip) }
+fn strips(design: Coil, face: Face) -> List<Strip> {
+  claim every strip: Strip { result.has(strip) == is_strip(design, face, strip) }
 
   design.connections
     .filter(connection => connection.face == face)
-    .flat_map(connection => footprints_of(design.grid, connection))
+    .flat_map(connection => strips_of(design.grid, connection))
 }
 
-pub spec fn is_from_left(placed: [Footprint]) -> Bool {
+pub spec fn is_from_left(placed: [Strip]) -> Bool {
   every j in 0..placed.size {
     every i in 0..j { placed[i].path.left() <= placed[j].path.left() }
   }
 }
 
-pub fn footprints_from_left(design: Coil, face: Face) -> List<Footprint> {
-  claim every strip: Footprint { result.has(strip) == is_strip(design, face, strip) }
+pub fn strips_from_left(design: Coil, face: Face) -> List<Strip> {
+  claim every strip: Strip { result.has(strip) == is_strip(design, face, strip) }
   claim is_from_left(result)
 
-  footprints(design, face).sorted_by(footprint => footprint.path.left())
+  strips(design, face).sorted_by(strip => strip.path.left())
 }
 
 // Pieces don't collide at a tube that they share. They're either legs of one fitting, or a crowded
@@ -203,7 +198,7 @@ pub fn collide(a: Segment, b: Segment, width: Gap) -> Bool {
     or covers(b, a.to, width)
 }
 
-pub fn Footprint.can_cross_over(self, under: Footprint, width: Gap) -> Bool {
+pub fn Strip.can_cross_over(self, under: Strip, width: Gap) -> Bool {
   claim result == has_room_under(self, under, width)
 
   @piece.fitting.can_be(:tall)
@@ -212,7 +207,7 @@ pub fn Footprint.can_cross_over(self, under: Footprint, width: Gap) -> Bool {
     and not under.path.is_within(width, @path.to)
 }
 
-fn is_allowed(tall: Set<Piece>, a: Footprint, b: Footprint, width: Gap) -> Bool {
+fn is_allowed(tall: Set<Piece>, a: Strip, b: Strip, width: Gap) -> Bool {
   match (tall.has(a.piece), tall.has(b.piece)) {
     (true, false) => a.can_cross_over(b, width)
     (false, true) => b.can_cross_over(a, width)
@@ -222,7 +217,7 @@ fn is_allowed(tall: Set<Piece>, a: Footprint, b: Footprint, width: Gap) -> Bool 
 
 // Every piece that collides is named. A pair is left out if both of its pieces have been named
 // already, since a tangle can have far more pairs than anyone could read.
-fn sweep(placed: [Footprint], tall: Set<Piece>, width: Gap) -> List<Fault> {
+fn sweep(placed: [Strip], tall: Set<Piece>, width: Gap) -> List<Fault> {
   proved require is_from_left(placed)
   claim result.is_empty() == are_apart(placed, tall, width)
   claim every fault in result { is_clash_among(fault, placed, tall, width) }
@@ -284,7 +279,7 @@ fn collisions_on(design: Coil, tall: Set<Piece>, face: Face) -> List<Fault> {
   claim result.is_empty() == has_no_collision(design, tall, face)
   claim every fault in result { is_clash(fault, design, tall) }
 
-  sweep(footprints_from_left(design, face), tall, design.grid.diameter * units_per_micrometer)
+  sweep(strips_from_left(design, face), tall, design.grid.diameter * units_per_micrometer)
 }
 
 // `tall` has the bends that are tall. Every other piece is low.

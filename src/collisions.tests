@@ -1,7 +1,7 @@
 import random
 import ./coil { Connection }
 import ./grid { Grid }
-import ./measures { Strip, strip_of }
+import ./measures { strip_of }
 import ./random_designs { random_grid, scattered }
 import ./samples { coil_of, faults_in }
 
@@ -128,7 +128,7 @@ test "the bends that are named are those that the model finds too close" (
 
 // Returns how many pieces collide.
 fn compare_with_model(design: Coil) -> Int {
-  var named = Set<Strip>()
+  var named = Set<measures.Strip>()
   for fault in find_when_low(design) {
     :collision(a, b) = fault else panic("it only looks for collisions")
     expect measures.overlap(design.grid, strip_of(a), strip_of(b))

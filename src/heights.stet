@@ -5,7 +5,7 @@ part proofs/heights
 
 import graph { UnionFind }
 import ./coil { Coil, Connection, Face, Piece }
-import ./collisions { Footprint, clash, is_strip, overlap }
+import ./collisions { Strip, clash, is_strip, overlap }
 import ./ends
 import ./faults { Fault }
 import ./geometry { Gap, Segment }
@@ -24,7 +24,7 @@ pub spec fn may_be(design: Coil, piece: Piece, is_tall: Bool) -> Bool {
 }
 
 // Some strips, and the heights that someone might give them.
-pub spec data Choice { group: List<Footprint>, tall: List<Piece> }
+pub spec data Choice { group: List<Strip>, tall: List<Piece> }
 
 spec fn with_heights(choice: Choice, tall: Set<Piece>) -> Choice {
   Choice { ..choice, tall: tall.keys() }
@@ -32,7 +32,7 @@ spec fn with_heights(choice: Choice, tall: Set<Piece>) -> Choice {
 
 // If the first strip is in the group and overlaps the second, then the second is in the group too,
 // and their heights allow the overlap.
-spec fn allows(choice: Choice, a: Footprint, b: Footprint, width: Int) -> Bool {
+spec fn allows(choice: Choice, a: Strip, b: Strip, width: Int) -> Bool {
   if not choice.group.has(a) or not overlap(a.path, b.path, width) { return true }
   choice.group.has(b)
     and collisions.may_overlap(a, choice.tall.has(a.piece), b, choice.tall.has(b.piece), width)
@@ -41,9 +41,9 @@ spec fn allows(choice: Choice, a: Footprint, b: Footprint, width: Int) -> Bool {
 // Whether the choice covers whole groups, keeps to the stock and allows all of their overlaps.
 pub spec fn works(design: Coil, face: Face, choice: Choice) -> Bool {
   opaque
-  every a: Footprint {
+  every a: Strip {
     if is_strip(design, face, a) and choice.group.has(a) {
-      may_be(design, a.piece, choice.tall.has(a.piece)) and every b: Footprint {
+      may_be(design, a.piece, choice.tall.has(a.piece)) and every b: Strip {
         if is_strip(design, face, b) { allows(choice, a, b, 2 * design.grid.diameter) }
       }
     }
@@ -69,14 +69,14 @@ pub spec fn blames(fault: Fault, design: Coil, face: Face, choice: Choice) -> Bo
 // A bend that has to be tall is only left low on a face that has a collision.
 pub spec fn keeps_to_stock(design: Coil, face: Face, tall: Set<Piece>) -> Bool {
   opaque
-  every strip: Footprint {
+  every strip: Strip {
     if is_strip(design, face, strip) and collisions.has_no_collision(design, tall, face) {
       may_be(design, strip.piece, tall.has(strip.piece))
     }
   }
 }
 
-// Each piece has two options, which are numbered by its place in the list of footprints.
+// Each piece has two options, which are numbered by its place in the list of strips.
 fn as_low(at: Int) -> Int { 2 * at }
 fn as_tall(at: Int) -> Int { 2 * at + 1 }
 
@@ -97,7 +97,7 @@ fn Plans.join(edit self, a: Size, b: Size, is_allowed: Bool) {
 }
 
 // Records that two pieces overlap. Returns true if that leaves their group with no plan.
-fn Plans.add_overlap(edit self, placed: [Footprint], i: Size, j: Size, width: Gap) -> Bool {
+fn Plans.add_overlap(edit self, placed: [Strip], i: Size, j: Size, width: Gap) -> Bool {
   proved require has_options(self, 2 * placed.size), i < placed.size, j < placed.size
   proved require overlap(placed[i].path, placed[j].path, width)
   claim follows(self, old self, placed, width) and records_pair(self, placed, i, j, width)
@@ -116,19 +116,19 @@ fn Plans.add_overlap(edit self, placed: [Footprint], i: Size, j: Size, width: Ga
 }
 
 // Each option starts as a plan of its own. A piece that no size spans is low.
-fn plans_from_stock(design: Coil, placed: [Footprint]) -> Plans {
+fn plans_from_stock(design: Coil, placed: [Strip]) -> Plans {
   claim is_fresh(result, design, placed)
 
   var is_ruled_out = List.filled(2 * placed.size, false)
-  for at, footprint in placed {
+  for at, strip in placed {
     invariant every k in 0..at {
       is_ruled_out[2 * k] != may_be(design, placed[k].piece, false)
         and is_ruled_out[2 * k + 1] != may_be(design, placed[k].piece, true)
     }
 
-    may_be_tall = stock.has_size_for(design, :tall, footprint.piece)
+    may_be_tall = stock.has_size_for(design, :tall, strip.piece)
     is_ruled_out[as_tall(at)] = not may_be_tall
-    is_ruled_out[as_low(at)] = may_be_tall and not stock.has_size_for(design, :low, footprint.piece)
+    is_ruled_out[as_low(at)] = may_be_tall and not stock.has_size_for(design, :low, strip.piece)
   }
 
   Plans { options: UnionFind.new(), is_ruled_out }
@@ -136,7 +136,7 @@ fn plans_from_stock(design: Coil, placed: [Footprint]) -> Plans {
 
 // A tangle can have far too many overlaps to store, or even to test. So a pair is skipped if both
 // of its pieces are known to have no plan.
-fn find_plans(design: Coil, placed: [Footprint], width: Gap) -> Plans {
+fn find_plans(design: Coil, placed: [Strip], width: Gap) -> Plans {
   proved require collisions.is_from_left(placed)
   claim is_finished(result, design, placed, width)
 
@@ -178,14 +178,14 @@ fn find_plans(design: Coil, placed: [Footprint], width: Gap) -> Plans {
 // step of the plan's first-written low piece.
 data Rank { tall_count: Size = 0, first_low: (Int, Int) = (Int.max_value(), 0) }
 
-fn rank_plans(placed: [Footprint], roots: [Size]) -> List<Rank> {
+fn rank_plans(placed: [Strip], roots: [Size]) -> List<Rank> {
   claim result.size == roots.size
 
   var ranks = List.filled(roots.size, Rank {})
-  for at, footprint in placed {
+  for at, strip in placed {
     ranks[roots[as_tall(at)]].tall_count += 1
     edit rank = ranks[roots[as_low(at)]]
-    rank.first_low = min(rank.first_low, (footprint.piece.line, footprint.piece.step))
+    rank.first_low = min(rank.first_low, (strip.piece.line, strip.piece.step))
   }
 
   ranks
@@ -208,16 +208,16 @@ fn choose_on(design: Coil, face: Face) -> List<Piece> {
     }
   }
 
-  placed = collisions.footprints_from_left(design, face)
+  placed = collisions.strips_from_left(design, face)
   plans = find_plans(design, placed, design.grid.diameter * units_per_micrometer)
   roots = plans.options.labels(2 * placed.size)
   ranks = rank_plans(placed, roots)
   var tall = List<Piece>()
-  for at, footprint in placed {
+  for at, strip in placed {
     invariant lists_raised(tall, plans, ranks, placed, at)
 
     if is_taken(plans.is_ruled_out, ranks, roots[as_tall(at)], roots[as_low(at)]) {
-      tall.push(footprint.piece)
+      tall.push(strip.piece)
     }
   }
 

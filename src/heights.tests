@@ -2,7 +2,7 @@ import random
 import ./check
 import ./choices
 import ./faults { Fault }
-import ./measures { Strip }
+import ./measures
 import ./random_designs { crisscrossed }
 import ./samples { coil_of }
 

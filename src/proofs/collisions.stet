@@ -1,4 +1,4 @@
-// Why a sweep over the footprints settles whether any two connections overlap.
+// Why a sweep over the strips settles whether any two connections overlap.
 
 part of collisions
 
@@ -15,12 +15,12 @@ pub proof fn order_is_ignored(a: Segment, b: Segment, width: Gap) {
   geometry.either_order(a, b, width)
 }
 
-pub proof fn piece_has_one_strip(design: Coil, face: Face, a: Footprint, b: Footprint) {
+pub proof fn piece_has_one_strip(design: Coil, face: Face, a: Strip, b: Strip) {
   require is_strip(design, face, a), is_strip(design, face, b)
   claim if a.piece == b.piece { a == b }
 }
 
-spec fn are_apart(placed: [Footprint], tall: Set<Piece>, width: Gap) -> Bool {
+spec fn are_apart(placed: [Strip], tall: Set<Piece>, width: Gap) -> Bool {
   opaque
   every a in placed {
     every b in placed { not clash(tall, a, b, width) }
@@ -28,7 +28,7 @@ spec fn are_apart(placed: [Footprint], tall: Set<Piece>, width: Gap) -> Bool {
 }
 
 // Whether the piece at `at` misses those that follow it, up to `end`.
-spec fn is_clear_of(placed: [Footprint], tall: Set<Piece>, at: Int, end: Int, width: Gap) -> Bool {
+spec fn is_clear_of(placed: [Strip], tall: Set<Piece>, at: Int, end: Int, width: Gap) -> Bool {
   every other in at + 1..end {
     at < 0 or other >= placed.size or not clash(tall, placed[at], placed[other], width)
   }
@@ -64,7 +64,7 @@ proof fn point_is_not_shared(design: Coil, i: Int, j: Int, point: Point) {
 
 proof fn fills_only_its_strip(
   tall: Set<Piece>,
-  strip: Footprint,
+  strip: Strip,
   height: Height,
   path: Segment,
   other: Segment,
@@ -77,7 +77,7 @@ proof fn fills_only_its_strip(
   geometry.crossing_or_end(other, strip.path, width)
 }
 
-proof fn shared_space_is_a_clash(tall: Set<Piece>, a: Footprint, b: Footprint, width: Gap) {
+proof fn shared_space_is_a_clash(tall: Set<Piece>, a: Strip, b: Strip, width: Gap) {
   require not ends_at(a.path, b.path.from),
     not ends_at(a.path, b.path.to),
     not clash(tall, a, b, width)
@@ -100,14 +100,7 @@ proof fn shared_space_is_a_clash(tall: Set<Piece>, a: Footprint, b: Footprint, w
   }
 }
 
-proof fn connections_are_apart(
-  design: Coil,
-  tall: Set<Piece>,
-  i: Int,
-  j: Int,
-  a: Footprint,
-  b: Footprint,
-) {
+proof fn connections_are_apart(design: Coil, tall: Set<Piece>, i: Int, j: Int, a: Strip, b: Strip) {
   require ends.has_right_ends_everywhere(design), ends.stays_in_grid(design)
   require 0 <= j < i < design.connections.size,
     design.connections[i].face == design.connections[j].face
@@ -132,8 +125,8 @@ proof fn no_end_is_shared(design: Coil, tall: Set<Piece>) {
   if is_clear and is_wired {
     prove every i in 0..design.connections.size {
       every j in 0..i {
-        every a: Footprint {
-          every b: Footprint {
+        every a: Strip {
+          every b: Strip {
             if design.connections[i].face == design.connections[j].face
                 and is_strip_of(design.grid, design.connections[i], a)
                 and is_strip_of(design.grid, design.connections[j], b) {

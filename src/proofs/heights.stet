@@ -33,7 +33,7 @@ spec fn extends(plans: Plans, before: Plans) -> Bool {
     }
 }
 
-spec fn records_stock(plans: Plans, design: Coil, placed: [Footprint]) -> Bool {
+spec fn records_stock(plans: Plans, design: Coil, placed: [Strip]) -> Bool {
   opaque
   every at in 0..placed.size {
     (may_be(design, placed[at].piece, false) or is_out(plans, 2 * at))
@@ -41,13 +41,7 @@ spec fn records_stock(plans: Plans, design: Coil, placed: [Footprint]) -> Bool {
   }
 }
 
-spec fn records_crossing(
-  plans: Plans,
-  placed: [Footprint],
-  over: Int,
-  under: Int,
-  width: Int,
-) -> Bool {
+spec fn records_crossing(plans: Plans, placed: [Strip], over: Int, under: Int, width: Int) -> Bool {
   0 <= over < placed.size
     and 0 <= under < placed.size
     and plan_of(plans, 2 * over + 1) == plan_of(plans, 2 * under)
@@ -55,7 +49,7 @@ spec fn records_crossing(
       or is_out(plans, 2 * over + 1))
 }
 
-spec fn records_pair(plans: Plans, placed: [Footprint], i: Int, j: Int, width: Int) -> Bool {
+spec fn records_pair(plans: Plans, placed: [Strip], i: Int, j: Int, width: Int) -> Bool {
   opaque
   0 <= i < placed.size
     and 0 <= j < placed.size
@@ -67,28 +61,28 @@ spec fn records_pair(plans: Plans, placed: [Footprint], i: Int, j: Int, width: I
 
 // ## A choice that works is never ruled out
 
-spec fn allows_all(choice: Choice, placed: [Footprint], width: Int) -> Bool {
+spec fn allows_all(choice: Choice, placed: [Strip], width: Int) -> Bool {
   opaque
   every a in placed {
     every b in placed { allows(choice, a, b, width) }
   }
 }
 
-spec fn is_in_stock(choice: Choice, design: Coil, placed: [Footprint]) -> Bool {
+spec fn is_in_stock(choice: Choice, design: Coil, placed: [Strip]) -> Bool {
   opaque
   every a in placed {
     if choice.group.has(a) { may_be(design, a.piece, choice.tall.has(a.piece)) }
   }
 }
 
-spec fn takes(choice: Choice, placed: [Footprint], option: Int) -> Bool {
+spec fn takes(choice: Choice, placed: [Strip], option: Int) -> Bool {
   0 <= option < 2 * placed.size
     and choice.group.has(placed[option / 2])
     and choice.tall.has(placed[option / 2].piece) == (option % 2 == 1)
 }
 
 // The choice takes each plan whole or not at all, and takes none that's ruled out.
-spec fn admits(plans: Plans, placed: [Footprint], choice: Choice) -> Bool {
+spec fn admits(plans: Plans, placed: [Strip], choice: Choice) -> Bool {
   opaque
   every option in 0..2 * placed.size {
     takes(choice, placed, option) == takes(choice, placed, plan_of(plans, option))
@@ -96,7 +90,7 @@ spec fn admits(plans: Plans, placed: [Footprint], choice: Choice) -> Bool {
   }
 }
 
-spec fn loses_no_choice(plans: Plans, before: Plans, placed: [Footprint], width: Int) -> Bool {
+spec fn loses_no_choice(plans: Plans, before: Plans, placed: [Strip], width: Int) -> Bool {
   opaque
   every choice: Choice {
     if allows_all(choice, placed, width) and admits(before, placed, choice) {
@@ -105,20 +99,14 @@ spec fn loses_no_choice(plans: Plans, before: Plans, placed: [Footprint], width:
   }
 }
 
-spec fn follows(plans: Plans, before: Plans, placed: [Footprint], width: Int) -> Bool {
+spec fn follows(plans: Plans, before: Plans, placed: [Strip], width: Int) -> Bool {
   has_options(plans, 2 * placed.size)
     and before.is_ruled_out.size == 2 * placed.size
     and extends(plans, before)
     and loses_no_choice(plans, before, placed, width)
 }
 
-proof fn follows_in_turn(
-  last: Plans,
-  middle: Plans,
-  first: Plans,
-  placed: [Footprint],
-  width: Int,
-) {
+proof fn follows_in_turn(last: Plans, middle: Plans, first: Plans, placed: [Strip], width: Int) {
   require follows(last, middle, placed, width), follows(middle, first, placed, width)
   claim follows(last, first, placed, width)
 }
@@ -150,7 +138,7 @@ proof fn joining_extends(plans: Plans, before: Plans, a: Int, b: Int, is_allowed
 proof fn crossing_follows(
   plans: Plans,
   before: Plans,
-  placed: [Footprint],
+  placed: [Strip],
   over: Int,
   under: Int,
   width: Gap,
@@ -181,7 +169,7 @@ spec fn rules_out_ring(plans: Plans, before: Plans, at: Int) -> Bool {
   is_joined(plans, before, 2 * at, 2 * at, plan_of(before, 2 * at) != plan_of(before, 2 * at + 1))
 }
 
-proof fn ring_follows(plans: Plans, before: Plans, placed: [Footprint], at: Int, width: Gap) {
+proof fn ring_follows(plans: Plans, before: Plans, placed: [Strip], at: Int, width: Gap) {
   require has_options(before, 2 * placed.size), has_options(plans, 2 * placed.size)
   require 0 <= at < placed.size, rules_out_ring(plans, before, at)
   claim follows(plans, before, placed, width)
@@ -192,7 +180,7 @@ proof fn overlap_follows(
   one_way: Plans,
   both_ways: Plans,
   plans: Plans,
-  placed: [Footprint],
+  placed: [Strip],
   i: Int,
   j: Int,
   width: Gap,
@@ -227,7 +215,7 @@ proof fn overlap_follows(
 
 // ## The sweep
 
-spec fn is_fresh(plans: Plans, design: Coil, placed: [Footprint]) -> Bool {
+spec fn is_fresh(plans: Plans, design: Coil, placed: [Strip]) -> Bool {
   plans.is_ruled_out.size == 2 * placed.size
     and (every option in 0..2 * placed.size { plan_of(plans, option) == option })
     and every at in 0..placed.size {
@@ -240,7 +228,7 @@ spec fn is_fresh(plans: Plans, design: Coil, placed: [Footprint]) -> Bool {
 spec fn has_swept(
   plans: Plans,
   fresh: Plans,
-  placed: [Footprint],
+  placed: [Strip],
   is_stuck: [Bool],
   first: Int,
   second: Int,
@@ -261,7 +249,7 @@ spec fn has_swept(
 proof fn rest_are_far(
   plans: Plans,
   fresh: Plans,
-  placed: [Footprint],
+  placed: [Strip],
   is_stuck: [Bool],
   i: Int,
   j: Int,
@@ -279,7 +267,7 @@ proof fn rest_are_far(
 proof fn pair_is_skipped(
   plans: Plans,
   fresh: Plans,
-  placed: [Footprint],
+  placed: [Strip],
   is_stuck: [Bool],
   i: Int,
   j: Int,
@@ -299,7 +287,7 @@ proof fn pair_is_added(
   plans: Plans,
   before: Plans,
   fresh: Plans,
-  placed: [Footprint],
+  placed: [Strip],
   is_stuck: [Bool],
   was_stuck: [Bool],
   i: Int,
@@ -316,7 +304,7 @@ proof fn pair_is_added(
   claim has_swept(plans, fresh, placed, is_stuck, i, j + 1, width)
 }
 
-spec fn is_finished(plans: Plans, design: Coil, placed: [Footprint], width: Int) -> Bool {
+spec fn is_finished(plans: Plans, design: Coil, placed: [Strip], width: Int) -> Bool {
   opaque
   has_options(plans, 2 * placed.size)
     and records_stock(plans, design, placed)
@@ -334,7 +322,7 @@ proof fn all_are_swept(
   plans: Plans,
   fresh: Plans,
   design: Coil,
-  placed: [Footprint],
+  placed: [Strip],
   is_stuck: [Bool],
   width: Gap,
 ) {
@@ -374,7 +362,7 @@ spec fn lists_raised(
   tall: [Piece],
   plans: Plans,
   ranks: [Rank],
-  placed: [Footprint],
+  placed: [Strip],
   end: Int,
 ) -> Bool {
   every piece: Piece {
@@ -392,7 +380,7 @@ spec fn agrees_on(face: Face, chosen: Set<Piece>, tall: [Piece]) -> Bool {
 }
 
 // A design can hold the same piece twice, so a piece is tall if any of its places is raised.
-spec fn is_taken_from(tall: Set<Piece>, plans: Plans, ranks: [Rank], placed: [Footprint]) -> Bool {
+spec fn is_taken_from(tall: Set<Piece>, plans: Plans, ranks: [Rank], placed: [Strip]) -> Bool {
   opaque
   ranks.size == 2 * placed.size and every strip in placed {
     tall.has(strip.piece)
@@ -405,7 +393,7 @@ proof fn raised_has_room(
   plans: Plans,
   ranks: [Rank],
   design: Coil,
-  placed: [Footprint],
+  placed: [Strip],
   over: Int,
   under: Int,
   width: Gap,
@@ -425,7 +413,7 @@ proof fn one_plan_is_taken(
   plans: Plans,
   ranks: [Rank],
   design: Coil,
-  placed: [Footprint],
+  placed: [Strip],
   choice: Choice,
   i: Int,
   j: Int,
@@ -449,7 +437,7 @@ spec fn is_settled(
   plans: Plans,
   ranks: [Rank],
   design: Coil,
-  placed: [Footprint],
+  placed: [Strip],
   width: Int,
 ) -> Bool {
   is_finished(plans, design, placed, width) and is_taken_from(tall, plans, ranks, placed)
@@ -460,9 +448,9 @@ proof fn tall_has_room(
   plans: Plans,
   ranks: [Rank],
   design: Coil,
-  placed: [Footprint],
-  a: Footprint,
-  b: Footprint,
+  placed: [Strip],
+  a: Strip,
+  b: Strip,
   width: Gap,
 ) {
   require is_settled(tall, plans, ranks, design, placed, width), placed.has(a), placed.has(b)
@@ -494,7 +482,7 @@ proof fn pair_works(
   plans: Plans,
   ranks: [Rank],
   design: Coil,
-  placed: [Footprint],
+  placed: [Strip],
   choice: Choice,
   i: Int,
   j: Int,
@@ -521,7 +509,7 @@ proof fn clear_strip_is_in_stock(
   plans: Plans,
   ranks: [Rank],
   design: Coil,
-  placed: [Footprint],
+  placed: [Strip],
   at: Int,
   width: Gap,
 ) {
@@ -542,11 +530,11 @@ proof fn clear_strip_is_in_stock(
 
 // ## A face
 
-spec fn lists_face(placed: [Footprint], design: Coil, face: Face) -> Bool {
-  every strip: Footprint { placed.has(strip) == is_strip(design, face, strip) }
+spec fn lists_face(placed: [Strip], design: Coil, face: Face) -> Bool {
+  every strip: Strip { placed.has(strip) == is_strip(design, face, strip) }
 }
 
-proof fn works_on_list(design: Coil, face: Face, placed: [Footprint], choice: Choice) {
+proof fn works_on_list(design: Coil, face: Face, placed: [Strip], choice: Choice) {
   require lists_face(placed, design, face)
   claim works(design, face, choice)
     == (is_in_stock(choice, design, placed)
@@ -558,7 +546,7 @@ proof fn choice_is_matched(
   plans: Plans,
   ranks: [Rank],
   design: Coil,
-  placed: [Footprint],
+  placed: [Strip],
   choice: Choice,
   width: Gap,
 ) {
@@ -585,7 +573,7 @@ proof fn choice_is_matched(
 proof fn settled_face_works(
   design: Coil,
   face: Face,
-  placed: [Footprint],
+  placed: [Strip],
   plans: Plans,
   ranks: [Rank],
   tall: Set<Piece>,
@@ -614,7 +602,7 @@ proof fn settled_face_works(
 proof fn listed_are_taken(
   design: Coil,
   face: Face,
-  placed: [Footprint],
+  placed: [Strip],
   plans: Plans,
   ranks: [Rank],
   tall: [Piece],
@@ -630,7 +618,7 @@ proof fn listed_are_taken(
 proof fn listed_plans_work(
   design: Coil,
   face: Face,
-  placed: [Footprint],
+  placed: [Strip],
   plans: Plans,
   ranks: [Rank],
   tall: [Piece],
@@ -670,8 +658,8 @@ pub proof fn working_group_is_not_blamed(
   width = 2 * design.grid.diameter
   ours = with_heights(choice, tall)
   prove works(design, face, ours)
-  prove every a: Footprint {
-    every b: Footprint {
+  prove every a: Strip {
+    every b: Strip {
       every strip in choice.group {
         if is_strip(design, a.piece.face, a)
             and is_strip(design, a.piece.face, b)
@@ -703,7 +691,7 @@ pub proof fn clear_piece_keeps_to_stock(
     collisions.has_no_collision(design, tall, connection.face)
   claim may_be(design, piece, tall.has(piece))
 
-  strip = Footprint {
+  strip = Strip {
     piece,
     path: Segment { from: design.grid.center(piece.from), to: design.grid.center(piece.to) },
   }
