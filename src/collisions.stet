@@ -187,7 +187,7 @@ fn covers(path: Segment, center: Point, width: Gap) -> Bool {
 }
 
 // Two segments that don't cross are closest at an end of one of them.
-pub fn collide(a: Segment, b: Segment, width: Gap) -> Bool {
+fn collide(a: Segment, b: Segment, width: Gap) -> Bool {
   claim result == overlap(a, b, width)
 
   proof geometry.crossing_or_end(a, b, width)
@@ -196,6 +196,41 @@ pub fn collide(a: Segment, b: Segment, width: Gap) -> Bool {
     or covers(a, b.to, width)
     or covers(b, a.from, width)
     or covers(b, a.to, width)
+}
+
+// Finds the next strip after `last` that overlaps the one at `at`. A tangle can have far too many
+// overlaps even to test, so a pair is skipped if the caller is done with both of its strips.
+pub fn next_overlap(placed: [Strip], is_done: [Bool], at: Size, last: Size, width: Gap) -> Size? {
+  require is_done.size == placed.size, at <= last < placed.size
+  proved require is_from_left(placed)
+  claim if result is some(next) {
+    last < next < placed.size and overlap(placed[at].path, placed[next].path, width)
+  }
+
+  claim every skipped in last + 1..(result else placed.size) {
+    (is_done[at] and is_done[skipped]) or not overlap(placed[at].path, placed[skipped].path, width)
+  }
+
+  // These are read just once, since a tangle spends nearly all of its time in this loop.
+  (path, is_at_done) = (placed[at].path, is_done[at])
+  for next in last + 1..placed.size {
+    other = placed[next].path
+
+    // The rest begin even further to the right.
+    if other.left() - path.right() >= width {
+      prove every rest in next..placed.size { not overlap(path, placed[rest].path, width) } by {
+        far_means_apart(path, placed[rest].path, width)
+      }
+
+      return none
+    }
+
+    proof far_means_apart(path, other, width)
+    if (is_at_done and is_done[next]) or path.is_far_from(other, width) { continue }
+    if collide(path, other, width) { return next }
+  }
+
+  none
 }
 
 pub fn Strip.can_cross_over(self, under: Strip, width: Gap) -> Bool {
@@ -232,26 +267,20 @@ fn sweep(placed: [Strip], tall: Set<Piece>, width: Gap) -> List<Fault> {
     }
 
     spec was_empty = found.is_empty()
-    for j in i + 1..placed.size {
+    var last = i
+    while next_overlap(placed, is_named, i, last, width) is some(j) {
+      invariant i <= last < placed.size
       invariant every fault in found { is_clash_among(fault, placed, tall, width) }
-      invariant found.is_empty() == (was_empty and is_clear_of(placed, tall, i, j, width))
+      invariant found.is_empty() == (was_empty and is_clear_of(placed, tall, i, last + 1, width))
       invariant if found.is_empty() {
         every named in is_named { not named }
       }
 
-      second = placed[j]
-      if second.path.left() - first.path.right() >= width {
-        prove every k in j..placed.size { not overlap(first.path, placed[k].path, width) } by {
-          far_means_apart(first.path, placed[k].path, width)
-        }
+      decreases placed.size - last
 
-        break
-      }
-
-      proof far_means_apart(first.path, second.path, width)
-      if (is_named[i] and is_named[j]) or first.path.is_far_from(second.path, width) { continue }
-      if collide(first.path, second.path, width) and not is_allowed(tall, first, second, width) {
-        found.push(:collision(first.piece, second.piece))
+      last = j
+      if not is_allowed(tall, first, placed[j], width) {
+        found.push(:collision(first.piece, placed[j].piece))
         is_named[i] = true
         is_named[j] = true
       }

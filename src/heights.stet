@@ -134,40 +134,37 @@ fn plans_from_stock(design: Coil, placed: [Strip]) -> Plans {
   Plans { options: UnionFind.new(), is_ruled_out }
 }
 
-// A tangle can have far too many overlaps to store, or even to test. So a pair is skipped if both
-// of its pieces are known to have no plan.
+// The overlaps aren't stored, since a tangle has far too many. A piece is stuck once it's known to
+// have no plan, and an overlap of two such pieces can change nothing.
 fn find_plans(design: Coil, placed: [Strip], width: Gap) -> Plans {
   proved require collisions.is_from_left(placed)
   claim is_finished(result, design, placed, width)
 
   var plans = plans_from_stock(design, placed), is_stuck = List.filled(placed.size, false)
   spec fresh = plans
-  for i, first in placed {
+  for i in 0..placed.size {
     // The plans record every overlap so far, and have ruled out no choice that works.
     invariant has_swept(plans, fresh, placed, is_stuck, i, 0, width)
 
-    for j in i + 1..placed.size {
+    var last = i
+    while collisions.next_overlap(placed, is_stuck, i, last, width) is some(j) {
       // The same holds partway through one piece's neighbors.
-      invariant has_swept(plans, fresh, placed, is_stuck, i, j, width)
+      invariant i <= last < placed.size
+        and has_swept(plans, fresh, placed, is_stuck, i, last + 1, width)
+      decreases placed.size - last
 
-      second = placed[j]
-      if second.path.left() - first.path.right() >= width {
-        proof rest_are_far(plans, fresh, placed, is_stuck, i, j, width)
-        break
+      proof pairs_are_skipped(plans, fresh, placed, is_stuck, i, last + 1, j, width)
+      spec (before, was_stuck) = (plans, is_stuck)
+      last = j
+      if plans.add_overlap(placed, i, j, width) {
+        is_stuck[i] = true
+        is_stuck[j] = true
       }
 
-      proof pair_is_skipped(plans, fresh, placed, is_stuck, i, j, width)
-      if (is_stuck[i] and is_stuck[j]) or first.path.is_far_from(second.path, width) { continue }
-      if collisions.collide(first.path, second.path, width) {
-        spec (before, was_stuck) = (plans, is_stuck)
-        if plans.add_overlap(placed, i, j, width) {
-          is_stuck[i] = true
-          is_stuck[j] = true
-        }
-
-        proof pair_is_added(plans, before, fresh, placed, is_stuck, was_stuck, i, j, width)
-      }
+      proof pair_is_added(plans, before, fresh, placed, is_stuck, was_stuck, i, j, width)
     }
+
+    proof pairs_are_skipped(plans, fresh, placed, is_stuck, i, last + 1, placed.size, width)
   }
 
   proof all_are_swept(plans, fresh, design, placed, is_stuck, width)

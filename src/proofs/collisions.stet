@@ -2,7 +2,7 @@
 
 part of collisions
 
-pub proof fn far_means_apart(a: Segment, b: Segment, width: Gap) {
+proof fn far_means_apart(a: Segment, b: Segment, width: Gap) {
   claim if a.is_far_from(b, width) { not overlap(a, b, width) }
 
   if a.is_far_from(b, width) { geometry.far_boxes_are_apart(a, b, width) }

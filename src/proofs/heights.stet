@@ -246,41 +246,23 @@ spec fn has_swept(
     }
 }
 
-proof fn rest_are_far(
+proof fn pairs_are_skipped(
   plans: Plans,
   fresh: Plans,
   placed: [Strip],
   is_stuck: [Bool],
   i: Int,
-  j: Int,
+  from: Int,
+  to: Int,
   width: Gap,
 ) {
-  require 0 <= i < j < placed.size, has_swept(plans, fresh, placed, is_stuck, i, j, width)
-  require collisions.is_from_left(placed), placed[j].path.left() - placed[i].path.right() >= width
-  claim has_swept(plans, fresh, placed, is_stuck, i + 1, 0, width)
-
-  prove every k in j..placed.size { records_pair(plans, placed, i, k, width) } by {
-    collisions.far_means_apart(placed[i].path, placed[k].path, width)
-  }
-}
-
-proof fn pair_is_skipped(
-  plans: Plans,
-  fresh: Plans,
-  placed: [Strip],
-  is_stuck: [Bool],
-  i: Int,
-  j: Int,
-  width: Gap,
-) {
-  require 0 <= i < j < placed.size, has_swept(plans, fresh, placed, is_stuck, i, j, width)
-  claim if (is_stuck[i] and is_stuck[j])
-      or placed[i].path.is_far_from(placed[j].path, width)
-      or not overlap(placed[i].path, placed[j].path, width) {
-    records_pair(plans, placed, i, j, width)
+  require 0 <= i < from <= to <= placed.size,
+    has_swept(plans, fresh, placed, is_stuck, i, from, width)
+  require every j in from..to {
+    (is_stuck[i] and is_stuck[j]) or not overlap(placed[i].path, placed[j].path, width)
   }
 
-  collisions.far_means_apart(placed[i].path, placed[j].path, width)
+  claim has_swept(plans, fresh, placed, is_stuck, i, to, width)
 }
 
 proof fn pair_is_added(
