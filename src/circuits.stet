@@ -13,27 +13,29 @@ data Run {
   next: List<Tube>,  // the first tubes of the runs that this one feeds
 }
 
-// Keeps each step and each inlet once, where it's first given, however many connections give it.
-fn without_repeats(traced: Flow) -> Flow {
-  var last_feeder = List.filled(traced.graph.node_count, -1)
-  steps = Graph.filled_by(traced.graph.node_count, (edges, pass) => {
-    for next in traced.graph.successors(pass) {
-      if last_feeder[next] != pass { edges.add(next) }
-      last_feeder[next] = pass
+// Keeps each step from one pass to another once, where it's first given, however many connections
+// give it.
+fn distinct_steps(steps: Graph) -> Graph {
+  var is_kept = List.filled(steps.node_count, false)
+  Graph.filled_by(steps.node_count, (kept, pass) => {
+    for next in steps.successors(pass) {
+      if not is_kept[next] { kept.add(next) }
+      is_kept[next] = true
     }
-  })
 
-  Flow { ..traced, graph: steps, inlets: Set.of(traced.inlets).keys() }
+    // Another pass may lead to the same ones.
+    for next in steps.successors(pass) { is_kept[next] = false }
+  })
 }
 
 // Flags the passes that begin a run: those that aren't simply the sequel of one other pass.
-fn run_starts(traced: Flow, outlets: Set<Int>) -> List<Bool> {
+fn run_starts(traced: Flow, steps: Graph, outlets: Set<Int>) -> List<Bool> {
   var is_start = List.filled(traced.is_fed.size, false)
   var has_feeder = List.filled(traced.is_fed.size, false)
   for pass in traced.inlets { is_start[pass] = true }
   for pass, is_fed in traced.is_fed {
     if not is_fed { continue }
-    successors = traced.graph.successors(pass)
+    successors = steps.successors(pass)
     for next in successors {
       if successors.size > 1 or outlets.has(pass) or has_feeder[next] { is_start[next] = true }
       has_feeder[next] = true
@@ -44,17 +46,17 @@ fn run_starts(traced: Flow, outlets: Set<Int>) -> List<Bool> {
 }
 
 // Each run comes after those that feed it, and otherwise in the order of the inlets and the tubes.
-fn runs(as_written: Flow) -> List<Run> {
-  traced = without_repeats(as_written)
+fn runs(traced: Flow) -> List<Run> {
+  steps = distinct_steps(traced.graph)
   inlets = Set.of(traced.inlets)
   outlets = Set.of(traced.outlets)
-  is_start = run_starts(traced, outlets)
+  is_start = run_starts(traced, steps, outlets)
 
   // allow(slow-guard): checking the inlets once costs less than the search does.
-  order = traced.graph.with_sorted_edges((a, b) => a > b).postorder(traced.inlets.reversed())
+  order = steps.with_sorted_edges((a, b) => a > b).postorder(inlets.keys().reversed())
   order.reversed().filter(pass => is_start[pass]).map(first => {
     var last = Int(first), tubes: List<Tube> = [End.from_number(first).tube]
-    while traced.graph.successors(last) is [next] and not is_start[next] {
+    while steps.successors(last) is [next] and not is_start[next] {
       last = next
       tubes.push(End.from_number(next).tube)
     }
@@ -63,7 +65,7 @@ fn runs(as_written: Flow) -> List<Run> {
       inlet: if inlets.has(first) { End.from_number(first).face } else { none },
       tubes,
       outlet: if outlets.has(last) { End.from_number(last).face.opposite() } else { none },
-      next: traced.graph.successors(last).map(next => End.from_number(next).tube),
+      next: steps.successors(last).map(next => End.from_number(next).tube),
     }
   })
 }
