@@ -38,40 +38,41 @@ fn read_statements(text: Str) -> List<Statement> {
   statements
 }
 
-// The single value of a statement that may only be given once.
-type Setting { line: Int, keyword: Str, value: Str }
+// A word that has to be read as a number or a choice. `subject` is what a message calls it.
+type Value { line: Int, subject: Str, word: Str }
 
-fn find_setting(statements: [Statement], keyword: Str) -> Setting? {
-  var found: Setting? = none
+// The single value of a statement that may only be given once.
+fn find_setting(statements: [Statement], keyword: Str) -> Value? {
+  var found: Value? = none
   for statement in statements {
     if statement.keyword != keyword { continue }
     if found is some(first) {
       fail statement.error("{keyword} was already set on line {first.line}")
     }
 
-    [value] = statement.values else fail statement.error("{keyword} takes one value")
-    found = Setting { line: statement.line, keyword, value }
+    [word] = statement.values else fail statement.error("{keyword} takes one value")
+    found = Value { line: statement.line, subject: keyword, word }
   }
 
   found
 }
 
-fn required_setting(statements: [Statement], keyword: Str) -> Setting {
+fn required_setting(statements: [Statement], keyword: Str) -> Value {
   find_setting(statements, keyword)
     else fail InvalidDesign { line: none, message: "there's no '{keyword}' line" }
 }
 
-fn Setting.expected(self, what: Str) -> InvalidDesign {
-  InvalidDesign { line: @line, message: "{@keyword} has to be {what}, not '{@value}'" }
+fn Value.expected(self, what: Str) -> InvalidDesign {
+  InvalidDesign { line: @line, message: "{@subject} has to be {what}, not '{@word}'" }
 }
 
-fn Setting.count(self) -> Count {
-  if @value.parse_digits(10) is some(number) and Count.of(number) is some(count) { return count }
+fn Value.count(self) -> Count {
+  if @word.parse_digits(10) is some(number) and Count.of(number) is some(count) { return count }
   fail @expected("a whole number from 1 to {grid.max_count}")
 }
 
-fn Setting.length(self, least: Micrometers = 1) -> Micrometers {
-  if decimal.read(@value, 3) is some(number)
+fn Value.length(self, least: Micrometers = 1) -> Micrometers {
+  if decimal.read(@word, 3) is some(number)
       and number >= least
       and Micrometers.of(number) is some(length) {
     return length
@@ -81,13 +82,13 @@ fn Setting.length(self, least: Micrometers = 1) -> Micrometers {
   fail @expected("a number with at most 3 decimals, from {range}")
 }
 
-fn Setting.percent(self) -> Percent {
-  if @value.trim_suffix("%").to_int() is some(number) and number >= 0 { return number }
+fn Value.percent(self) -> Percent {
+  if @word.trim_suffix("%").to_int() is some(number) and number >= 0 { return number }
   fail @expected("a whole percentage, such as 25%")
 }
 
-fn Setting.shifted_rows(self) -> ShiftedRows {
-  ShiftedRows.from_name(@value) else fail @expected("odd or even")
+fn Value.shifted_rows(self) -> ShiftedRows {
+  ShiftedRows.from_name(@word) else fail @expected("odd or even")
 }
 
 fn read_grid(statements: [Statement]) -> Grid {
@@ -128,7 +129,7 @@ fn Statement.tubes(self, layout: Grid, names: [Str]) -> List<Tube> {
 }
 
 fn Statement.sizes(self) -> List<Micrometers> {
-  @values.map(value => Setting { line: @line, keyword: "a stocked size", value }.length())
+  @values.map(word => Value { line: @line, subject: "a stocked size", word }.length())
 }
 
 table usage(fitting: Fitting) -> Str {
