@@ -7,7 +7,7 @@ pub const max_millimeters = 1000
 
 pub type Count = Int where 1 <= it <= max_count
 pub type Micrometers = Int where 0 <= it <= max_millimeters * 1000
-pub type Length = Int where 1 <= it <= max_millimeters * 1000  // in micrometers too
+pub type PositiveMicrometers = Int where 1 <= it <= max_millimeters * 1000
 
 // Tubes are numbered from 0, along row A, then along row B, and so on.
 pub type Tube = Int where 0 <= it < max_count * max_count
@@ -18,9 +18,9 @@ pub type ShiftedRows = odd | even
 pub data Grid {
   rows: Count,
   tubes_per_row: Count,
-  tube_pitch: Length,  // between centers, along a row
-  row_pitch: Length,   // between the center lines of two rows
-  diameter: Length,    // of a tube, and so of a bend
+  tube_pitch: PositiveMicrometers,  // between centers, along a row
+  row_pitch: PositiveMicrometers,   // between the center lines of two rows
+  diameter: PositiveMicrometers,    // of a tube, and so of a bend
   shifted: ShiftedRows = :even,
 }
 
