@@ -43,18 +43,6 @@ pub data Connection {
 
 pub fn Connection.tubes(self) -> List<Tube> { [@stem] + @branches }
 
-// The connection as it's written in a design, without its face.
-pub fn Connection.describe(self, grid: Grid) -> Text {
-  stem = grid.name(@stem)
-  branches = grid.names(@branches)
-  match @fitting {
-    :inlet | :outlet => "{@fitting.name} {stem}"
-    :bend => "bend {stem} {branches}"
-    :split => "split {stem} to {branches}"
-    :merge => "merge {branches} to {stem}"
-  }
-}
-
 // Lets a claim speak of every circuit line, however long.
 pub spec data Circuit { tubes: List<Tube> }
 

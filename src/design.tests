@@ -49,10 +49,22 @@ test "a merge's stem is its last tube, and a split's is its first" {
   expect connections.all(connection => connection.stem == 1 and connection.branches == [4, 5])
 }
 
-test "a connection is described as it was written" {
+// The connection as a design would have it, without its face.
+fn as_written(connection: Connection, layout: Grid) -> Text {
+  stem = layout.name(connection.stem)
+  branches = layout.names(connection.branches)
+  match connection.fitting {
+    :inlet | :outlet => "{connection.fitting.name} {stem}"
+    :bend => "bend {stem} {branches}"
+    :split => "split {stem} to {branches}"
+    :merge => "merge {branches} to {stem}"
+  }
+}
+
+test "a connection keeps its fitting and the order of its tubes" {
   line = each("inlet A1", "outlet B4", "bend B2 A1", "split A2 to B1 B2 A3", "merge B2 B1 to A2")
   sample = coil_of(2, 4, "front {line}")
-  expect sample.connections[0].describe(sample.grid) == line
+  expect as_written(sample.connections[0], sample.grid) == line
 }
 
 test "a bad connection is refused with its line" {
@@ -70,7 +82,7 @@ test "a bad connection is refused with its line" {
 
 test "a circuit line is short for an inlet, a bend between each two tubes and an outlet" {
   sample = coil_of(2, 4, "back inlet A4; circuit A1 a2 B2 B1; back outlet B4")
-  expect sample.connections.map(c => "{c.line}: {c.face.name} {c.describe(sample.grid)}") == [
+  expect sample.connections.map(c => "{c.line}: {c.face.name} {as_written(c, sample.grid)}") == [
     "1: back inlet A4",
     "2: front inlet A1",
     "2: back bend A1 A2",
