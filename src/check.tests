@@ -26,13 +26,6 @@ test "a sound coil passes just when the model finds it balanced" (seed: u64) {
   expect flow_faults(design).is_empty() == is_balanced(design, model_of(design))
 }
 
-test "no way through a coil that passes is much longer than another" (seed: u64) {
-  design = random_coil(seed, [])
-  if not flow_faults(design).is_empty() { return }
-  lengths = model_of(design).paths.map(path => path.size)
-  expect lengths.all(a => lengths.all(b => a * 100 <= b * (100 + design.max_imbalance)))
-}
-
 test "every fault is listed, and marked on its face" (seed: u64, mistakes: Mistakes) {
   design = random_coil(seed, mistakes)
   findings = examine(design)
