@@ -1,5 +1,5 @@
+import ./coils_for_flow { Collector, Mistakes, braided_coil, manifold, random_wiring, woven_coil }
 import ./model { Parting }
-import ./random_coils { Collector, Mistakes, braided_coil, manifold, random_coil, woven_coil }
 import ./samples { faults_in }
 
 // The bends that lead along a row from its first tube, which is entered at the front.
@@ -182,8 +182,8 @@ fn compare_with_model(design: Coil) -> List<Imbalance> {
 }
 
 test "imbalances have the model's places, branches and lengths" (seed: u64, mistakes: Mistakes) {
-  _ = compare_with_model(random_coil(seed, []))
-  _ = compare_with_model(random_coil(seed, mistakes))
+  _ = compare_with_model(random_wiring(seed, []))
+  _ = compare_with_model(random_wiring(seed, mistakes))
   _ = compare_with_model(woven_coil(seed))
   _ = compare_with_model(braided_coil(seed))
 }
@@ -203,7 +203,7 @@ test "the braided coils often have an uneven merge that only shows from a split"
 test "the random coils have imbalances with and without a split, and a merge" {
   var shapes = Map<(Bool, Bool), Int>()
   for seed in 0..1000 {
-    for imbalance in compare_with_model(random_coil(u64(seed), [])) {
+    for imbalance in compare_with_model(random_wiring(u64(seed), [])) {
       shapes.increment((imbalance.split is none, imbalance.merge is none))
     }
   }
@@ -216,7 +216,7 @@ fn imbalance_count(design: Coil, max_imbalance: Percent) -> Int {
 }
 
 test "a coil is even just when any two ways between the same places are" (seed: u64) {
-  for design in [random_coil(seed, []), woven_coil(seed), braided_coil(seed)] {
+  for design in [random_wiring(seed, []), woven_coil(seed), braided_coil(seed)] {
     limit = model.least_limit(model.model_of(design).paths)
     expect imbalance_count(design, limit) == 0
     if limit > 0 { expect imbalance_count(design, limit - 1) > 0 }

@@ -1,12 +1,12 @@
 // Compares the checks of flow with a model that lists every way through a coil, one by one.
 
 import random
+import ./coils_for_flow { Mistake, Mistakes, random_wiring }
+import ./coils_that_pass { sound_coil }
 import ./drawing
 import ./measures
 import ./model { is_balanced, is_wired_soundly, model_of }
-import ./random_coils { Mistake, Mistakes, random_coil }
 import ./report
-import ./sound_coils { sound_coil }
 
 // These coils are laid out with no thought for the factory, so sizes and collisions are left aside.
 fn flow_faults(design: Coil) -> List<Fault> {
@@ -16,18 +16,18 @@ fn flow_faults(design: Coil) -> List<Fault> {
 fn letters_of(found: [Fault]) -> Set<u8> { Set.of(found.map(fault => fault.letter)) }
 
 test "the wiring passes just when the model finds it sound" (seed: u64, mistakes: Mistakes) {
-  design = random_coil(seed, mistakes)
+  design = random_wiring(seed, mistakes)
   expect flow_faults(design).all(fault => fault is :imbalance(_))
     == is_wired_soundly(design, model_of(design))
 }
 
 test "a sound coil passes just when the model finds it balanced" (seed: u64) {
-  design = random_coil(seed, [])
+  design = random_wiring(seed, [])
   expect flow_faults(design).is_empty() == is_balanced(design, model_of(design))
 }
 
 test "every fault is listed, and marked on its face" (seed: u64, mistakes: Mistakes) {
-  design = random_coil(seed, mistakes)
+  design = random_wiring(seed, mistakes)
   findings = examine(design)
   text = report.write(design, findings)
   for fault in findings.faults {
@@ -45,8 +45,8 @@ test "the random coils include every kind of fault in the flow, and sound ones w
   var letters = Set<u8>(), sound_count = 0
   for seed in 0..400 {
     mistakes = [Mistake.all[seed % 5], Mistake.all[seed / 5 % 5]]
-    letters.add_all(letters_of(flow_faults(random_coil(u64(seed), mistakes))))
-    design = random_coil(u64(seed), [])
+    letters.add_all(letters_of(flow_faults(random_wiring(u64(seed), mistakes))))
+    design = random_wiring(u64(seed), [])
     if flow_faults(design).is_empty() and design.connections.any(c => c.fitting is :merge) {
       sound_count += 1
     }

@@ -4,11 +4,12 @@ import random { Rng }
 import ./check
 import ./choices
 import ./coil { Coil }
+import ./coils_for_geometry { random_grid, random_tubes, scattered }
 import ./design
+import ./design_writer { Written, long_way, tube_name }
 import ./grid { Grid, Tube }
 import ./measures
 import ./parts
-import ./random_designs { Written, long_way, random_grid, random_tubes, scattered, tube_name }
 import ./report
 
 // `circuits` has the tubes of each circuit line.
@@ -47,7 +48,7 @@ fn random_sample(edit rng: Rng) -> Sample {
   }
 
   sample = Coil { ..base, unused: Set.of(free), tolerance: 100 }
-  Sample { written: random_designs.write_out(edit rng, sample, circuits), circuits }
+  Sample { written: design_writer.write_out(edit rng, sample, circuits), circuits }
 }
 
 // The report, and then the parts list if there is one.
@@ -79,7 +80,7 @@ fn renumbered(text: Str, sample: Coil) -> Text {
 fn compare_both_ways(edit rng: Rng, sample: Sample) -> Text {
   meant = sample.written.design
   text = printed(sample.written.text)
-  expect text == renumbered(printed(random_designs.write_in_order(edit rng, meant)), meant)
+  expect text == renumbered(printed(design_writer.write_in_order(edit rng, meant)), meant)
   if text.contains("\nPASS\n") {
     for tubes in sample.circuits {
       names = tubes.map(tube => tube_name(meant.grid, tube)).join(" ")

@@ -1,6 +1,6 @@
 import random
+import ./coils_for_flow { Mistakes, random_wiring }
 import ./model
-import ./random_coils { Mistakes, random_coil }
 import ./samples { coil_of }
 
 fn listing(lines: Str) -> List<Text> {
@@ -60,7 +60,7 @@ test "bends from one end to two tubes are listed as a split, in the order first 
 }
 
 test "the runs have each step of the model's flow just once" (seed: u64, mistakes: Mistakes) {
-  design = random_coil(seed, mistakes)
+  design = random_wiring(seed, mistakes)
   var listed = List<(Tube, Tube)>(), tubes = List<Tube>()
   for run in runs(flow.follow(design)) {
     tubes.extend(run.tubes)
@@ -77,7 +77,7 @@ test "the runs have each step of the model's flow just once" (seed: u64, mistake
 }
 
 test "repeating connections further down never changes the list" (seed: u64, mistakes: Mistakes) {
-  var rng = random.new(seed), design = random_coil(seed, mistakes)
+  var rng = random.new(seed), design = random_wiring(seed, mistakes)
   before = list(design, flow.follow(design))
   for _ in 0..design.connections.size {
     at = rng.below(design.connections.size)

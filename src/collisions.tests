@@ -1,8 +1,8 @@
 import random
 import ./coil { Connection }
+import ./coils_for_geometry { random_grid, scattered }
 import ./grid { Grid }
 import ./measures { strip_of }
-import ./random_designs { random_grid, scattered }
 import ./samples { coil_of, faults_in }
 
 fn find_when_low(design: Coil) -> List<Fault> { find_faults(design, Set()) }

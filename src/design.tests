@@ -1,8 +1,7 @@
 import random { Rng }
+import ./coils_for_geometry { random_grid, random_tubes, scattered }
+import ./design_writer { Written, join_lines, tube_name, write_out }
 import ./measures
-import ./random_designs {
-  Written, join_lines, random_grid, random_tubes, scattered, tube_name, write_out,
-}
 import ./samples { coil_of, design_text }
 
 fn complaint_about(text: Str) -> Text {

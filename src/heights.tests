@@ -1,9 +1,9 @@
 import random
 import ./check
 import ./choices
+import ./coils_for_geometry { crisscrossed }
 import ./faults { Fault }
 import ./measures
-import ./random_designs { crisscrossed }
 import ./samples { coil_of }
 
 fn tall_lines(sample: Coil) -> List<Int> { choose(sample).map(piece => piece.line).sorted() }

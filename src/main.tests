@@ -3,9 +3,9 @@
 
 import random
 import server/scenarios { CommandResult, run_command, write_file }
-import ./random_designs { write_out }
+import ./coils_that_pass { sound_coil }
+import ./design_writer { write_out }
 import ./samples { design_text, hairpin }
-import ./sound_coils { sound_coil }
 
 pub fn with_tool(scene: fn()) { scenarios.run(main, autostart: false, scene) }
 

@@ -1,10 +1,10 @@
 import random
 import ./check
+import ./coils_that_pass { crossed_coil }
+import ./design_writer { tube_name }
 import ./heights
 import ./measures { Strip }
-import ./random_designs { tube_name }
 import ./samples { coil_of }
-import ./sound_coils { crossed_coil }
 
 fn listed(lines: Str) -> List<Text> {
   sample = coil_of(3, 12, lines)

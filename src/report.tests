@@ -3,10 +3,11 @@
 import random
 import ./choices
 import ./coil { End, Face }
+import ./coils_for_flow { Mistake, Mistakes, random_wiring, spread_out }
+import ./coils_for_geometry { crisscrossed }
+import ./design_writer { tube_name }
 import ./measures { Strip }
 import ./model
-import ./random_coils { Mistake, Mistakes, random_coil, spread_out }
-import ./random_designs { crisscrossed, tube_name }
 
 // In the order of README.md's table.
 const letters = "FOCUSXLRWDNB"
@@ -199,7 +200,7 @@ test "each fault is marked at its tubes with its letter, and listed" (
   mistakes: Mistakes,
 ) {
   var rng = random.new(seed)
-  _ = compare_with_models(spread_out(edit rng, random_coil(seed, mistakes)))
+  _ = compare_with_models(spread_out(edit rng, random_wiring(seed, mistakes)))
 }
 
 test "tall bends are drawn, and only a group with no choice of heights is marked X" (seed: u64) {
@@ -212,7 +213,7 @@ test "the random coils have every letter, several bands and rows beyond Z" {
   for seed in 0..400 {
     var rng = random.new(seed)
     mistakes = [Mistake.all[seed % 5], Mistake.all[seed / 5 % 5]]
-    design = spread_out(edit rng, random_coil(u64(seed), mistakes))
+    design = spread_out(edit rng, random_wiring(u64(seed), mistakes))
     seen.add_all(compare_with_models(design))
     most_rows = max(most_rows, design.grid.rows)
     longest_row = max(longest_row, design.grid.tubes_per_row)

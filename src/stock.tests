@@ -1,7 +1,7 @@
 import decimal
 import random
+import ./coils_for_geometry { random_grid, scattered }
 import ./measures
-import ./random_designs { random_grid, scattered }
 import ./samples { coil_of, faults_in }
 
 fn passes(lines: Str) -> Bool { faults_in(3, 4, lines, find_faults).is_empty() }

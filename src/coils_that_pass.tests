@@ -1,11 +1,12 @@
-// Grows coils that keep every rule, sizes and collisions included. Only the models judge them.
+// Random coils that keep every rule, sizes and collisions included. Use these where a test needs a
+// PASS or a parts list. Only the models judge them as they grow.
 
 import random { Rng }
 import ./coil { Coil, Connection, Face, Fitting }
+import ./coils_for_geometry { random_grid }
 import ./grid { Grid, Tube }
 import ./measures { Strip }
 import ./model
-import ./random_designs { random_grid }
 
 fn fit(face: Face, fitting: Fitting, stem: Tube, take branches: List<Tube> = []) -> Connection {
   Connection { face, fitting, stem, branches, line: 1 }

@@ -1,10 +1,11 @@
-// Wires coils at random, soundly or with a few mistakes.
+// Coils that are wired at random, soundly or with a few mistakes. Use these to test ends, paths and
+// balance. They're laid out with no thought for sizes or collisions, so few of them pass.
 
 import random { Rng }
 import ./coil { Coil, Connection, End, Face, Fitting }
+import ./coils_for_geometry { random_grid }
 import ./grid { Tube }
 import ./measures
-import ./random_designs { random_grid }
 import ./samples { coil_of }
 
 // Builds a coil in the order of its flow, so that every tube is on a path.
@@ -84,7 +85,7 @@ fn Builder.finish(edit self, mistakes: [Mistake]) -> Coil {
   Coil { ..empty, connections: @connections }
 }
 
-pub fn random_coil(seed: u64, mistakes: [Mistake]) -> Coil {
+pub fn random_wiring(seed: u64, mistakes: [Mistake]) -> Coil {
   var builder = Builder { rng: random.new(seed) }
   for _ in 0..=builder.rng.below(24) { builder.grow() }
   builder.finish(mistakes)
