@@ -4,10 +4,10 @@ import random { Rng }
 import ./check
 import ./choices
 import ./coil { Coil }
-import ./coils_for_geometry { random_grid, random_tubes, scattered }
+import ./coils_for_geometry { random_grid, random_tubes, scattered, shuffled_tubes, thinned }
 import ./design
 import ./design_writer { Written, long_way, tube_name }
-import ./grid { Grid, Tube }
+import ./grid { Tube }
 import ./measures
 import ./parts
 import ./report
@@ -19,10 +19,9 @@ data Sample { written: Written, circuits: List<List<Tube>> }
 // the few with an odd number of tubes have to be. A few run into another connection.
 fn random_sample(edit rng: Rng) -> Sample {
   wide = random_grid(edit rng, rng.between(2, 5), rng.between(3, 7))
-  layout = Grid { ..wide, diameter: max(wide.diameter / [4, 50][rng.below(2)], 1) }
+  layout = thinned(wide, [4, 50][rng.below(2)])
   var base = scattered(edit rng, layout, if rng.chance(0.2) { 2 } else { 0 })
-  var free = List.filled_by(layout.rows * layout.tubes_per_row, tube => Tube(tube))
-  rng.shuffle(edit free)
+  var free = shuffled_tubes(edit rng, layout)
   var circuits = List<List<Tube>>()
   for _ in 0..rng.between(1, 3) {
     length = 2 * rng.between(1, 4) + if rng.chance(0.1) { 1 } else { 0 }
@@ -35,7 +34,7 @@ fn random_sample(edit rng: Rng) -> Sample {
     if tubes.size < 2 { continue }
     free.retain(tube => not tubes.has(tube))
     for at in 1..tubes.size {
-      size = measures.span(layout, tubes[at - 1], tubes[at]).to_int_clamped(1, 1_000_000)
+      size = measures.stock_size(layout, tubes[at - 1], tubes[at])
       if rng.chance(0.95) { base.stock.push(size) }
       if rng.chance(0.95) { base.tall_stock.push(size) }
     }

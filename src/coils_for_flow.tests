@@ -3,7 +3,7 @@
 
 import random { Rng }
 import ./coil { Coil, Connection, End, Face, Fitting }
-import ./coils_for_geometry { random_grid }
+import ./coils_for_geometry { random_grid, shuffled_tubes }
 import ./grid { Tube }
 import ./measures
 import ./samples { coil_of }
@@ -203,14 +203,13 @@ pub fn spread_out(edit rng: Rng, design: Coil) -> Coil {
   rows = rng.between(1, [2, 5, 28][rng.below(3)])
   spare = rng.between(1, if rows <= 2 { 20 } else { 3 })
   layout = random_grid(edit rng, rows, design.grid.tubes_per_row / rows + spare)
-  var places = List.filled_by(rows * layout.tubes_per_row, tube => Tube(tube))
-  rng.shuffle(edit places)
+  places = shuffled_tubes(edit rng, layout)
   var spread = Coil { ..design, grid: layout, stock: [] }
   for edit connection in spread.connections {
     connection.stem = places[connection.stem]
     for edit branch in connection.branches {
       branch = places[branch]
-      size = measures.span(layout, connection.stem, branch).to_int_clamped(1, 1_000_000)
+      size = measures.stock_size(layout, connection.stem, branch)
       if rng.chance(0.8) { spread.stock.push(size) }
     }
   }

@@ -31,6 +31,17 @@ pub fn random_grid(edit rng: Rng, rows: Int, tubes_per_row: Int) -> Grid {
   Grid { ..thin, diameter: max(diameters[rng.below(4)], 1) }
 }
 
+// The same grid with thinner tubes, which leave room for bends to cross.
+pub fn thinned(layout: Grid, divisor: Int) -> Grid {
+  Grid { ..layout, diameter: max(layout.diameter / divisor, 1) }
+}
+
+pub fn shuffled_tubes(edit rng: Rng, layout: Grid) -> List<Tube> {
+  var tubes = List.filled_by(layout.rows * layout.tubes_per_row, tube => Tube(tube))
+  rng.shuffle(edit tubes)
+  tubes
+}
+
 // Up to `count` different tubes.
 pub fn random_tubes(edit rng: Rng, layout: Grid, count: Int) -> List<Tube> {
   Set.of(List.filled_by(count, _ => Tube(rng.below(layout.rows * layout.tubes_per_row)))).keys()
@@ -73,10 +84,9 @@ pub fn scattered(edit rng: Rng, layout: Grid, connection_count: Int) -> Coil {
 // of its connections are of any kind, and may share an end with another.
 pub fn crisscrossed(edit rng: Rng) -> Coil {
   wide = random_grid(edit rng, rng.between(2, 5), rng.between(3, 7))
-  layout = Grid { ..wide, diameter: max(wide.diameter / [1, 4, 50][rng.below(3)], 1) }
+  layout = thinned(wide, [1, 4, 50][rng.below(3)])
   var design = scattered(edit rng, layout, rng.below(3))
-  var tubes = List.filled_by(layout.rows * layout.tubes_per_row, tube => Tube(tube))
-  rng.shuffle(edit tubes)
+  tubes = shuffled_tubes(edit rng, layout)
   for at in 0..min(rng.between(2, 8), tubes.size / 2) {
     design.connections.push(Connection {
       face: if rng.chance(0.7) { :front } else { :back },
@@ -87,8 +97,8 @@ pub fn crisscrossed(edit rng: Rng) -> Coil {
     })
   }
 
-  for strip in measures.strips(design).filter(strip => strip.from != strip.to) {
-    size = measures.span(layout, strip.from, strip.to).to_int_clamped(1, 1_000_000)
+  for strip in measures.bends_and_legs(design) {
+    size = measures.stock_size(layout, strip.from, strip.to)
     if rng.chance(0.8) { design.stock.push(size) }
     if rng.chance(0.8) { design.tall_stock.push(size) }
   }

@@ -3,7 +3,7 @@
 
 import random { Rng }
 import ./coil { Coil, Connection, Face, Fitting }
-import ./coils_for_geometry { random_grid }
+import ./coils_for_geometry { random_grid, thinned }
 import ./grid { Grid, Tube }
 import ./measures { Strip }
 import ./model
@@ -65,10 +65,9 @@ fn can_be_built(grown: Coil, tall: [Strip], before: Coil) -> Bool {
 
 // Each size is often as far off as the tolerance allows.
 fn fill_stock(edit rng: Rng, edit design: Coil, tall: [Strip]) {
-  for strip in measures.strips(design).filter(strip => strip.from != strip.to) {
-    span = measures.span(design.grid, strip.from, strip.to)
-    least = (span - F64(design.tolerance)).ceil().to_int_clamped(1, 1_000_000)
-    most = (span + F64(design.tolerance)).floor().to_int_clamped(1, 1_000_000)
+  for strip in measures.bends_and_legs(design) {
+    least = measures.stock_size(design.grid, strip.from, strip.to, -design.tolerance, :up)
+    most = measures.stock_size(design.grid, strip.from, strip.to, design.tolerance)
     edit sizes = if tall.has(strip) { design.tall_stock } else { design.stock }
     sizes.push_unique([least, most, rng.between(least, most)][rng.below(3)])
   }
@@ -109,8 +108,8 @@ pub fn sound_coil(edit rng: Rng) -> Coil {
   grow(edit rng, random_grid(edit rng, rng.between(1, 6), rng.between(1, 14)), false)
 }
 
-// Some of its bends are tall. Its tubes are thin, to leave room for them to cross others.
+// Some of its bends are tall, and cross others.
 pub fn crossed_coil(edit rng: Rng) -> Coil {
   wide = random_grid(edit rng, rng.between(2, 6), rng.between(3, 10))
-  grow(edit rng, Grid { ..wide, diameter: max(wide.diameter / rng.between(2, 10), 1) }, true)
+  grow(edit rng, thinned(wide, rng.between(2, 10)), true)
 }

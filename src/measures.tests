@@ -22,6 +22,22 @@ pub fn span(layout: Grid, a: Int, b: Int) -> F64 {
   F64(x * x + y * y).sqrt() / 2.0
 }
 
+pub type Rounding = down | up
+
+// A size to stock for two tubes: their span in whole micrometers, plus `off_by`. It's kept within
+// the sizes that a design can give.
+pub fn stock_size(
+  layout: Grid,
+  a: Int,
+  b: Int,
+  off_by: Int = 0,
+  rounding: Rounding = :down,
+) -> Int {
+  size = span(layout, a, b) + F64(off_by)
+  whole = if rounding is :up { size.ceil() } else { size.floor() }
+  whole.to_int_clamped(1, 1_000_000)
+}
+
 // The largest diameter that keeps the tubes apart. Four rows of four show every kind of neighbor.
 pub fn widest_tube(layout: Grid) -> Int {
   var least = 1_000_000.0
@@ -67,6 +83,10 @@ pub fn strips(design: Coil) -> List<Strip> {
   }
 
   found
+}
+
+pub fn bends_and_legs(design: Coil) -> List<Strip> {
+  strips(design).filter(strip => strip.from != strip.to)
 }
 
 // The point (x / scale, y / scale). Floats won't do, since on a flat grid a gap can be short of the
@@ -155,9 +175,7 @@ pub fn has_tall_size(design: Coil, strip: Strip) -> Bool {
 }
 
 pub fn unstocked(design: Coil) -> List<Strip> {
-  strips(design).filter(strip => {
-    strip.from != strip.to
-      and not is_spanned(design, strip, design.stock)
-      and not has_tall_size(design, strip)
+  bends_and_legs(design).filter(strip => {
+    not is_spanned(design, strip, design.stock) and not has_tall_size(design, strip)
   })
 }

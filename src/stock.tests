@@ -57,9 +57,9 @@ test "the nearest size is judged by the exact distance" {
 fn nearly_stocked(seed: u64) -> Coil {
   var rng = random.new(seed)
   var design = scattered(edit rng, random_grid(edit rng, 4, 4), 6)
-  for strip in measures.strips(design).filter(strip => strip.from != strip.to) {
-    edge = F64(design.tolerance) * [-1.0, 1.0][rng.below(2)] + F64(rng.between(-1, 2))
-    size = (measures.span(design.grid, strip.from, strip.to) + edge).to_int_clamped(1, 1_000_000)
+  for strip in measures.bends_and_legs(design) {
+    off_by = design.tolerance * [-1, 1][rng.below(2)] + rng.between(-1, 2)
+    size = measures.stock_size(design.grid, strip.from, strip.to, off_by)
     if rng.chance(0.5) { design.stock.push(size) } else { design.tall_stock.push(size) }
   }
 
