@@ -102,35 +102,8 @@ fn Builder.new_run(edit self, length: Int) -> Tube {
   first
 }
 
-// A soundly wired coil in stages, each of which splits every run and merges the legs at random. So
-// some legs of a split meet sooner than others, and some never do.
-pub fn woven_coil(seed: u64) -> Coil {
-  var builder = Builder { rng: random.new(seed) }
-  for _ in 0..builder.rng.between(1, 3) { builder.connect(:front, :inlet, builder.new_run(12), []) }
-  for _ in 0..builder.rng.between(1, 2) {
-    for end in replace(edit builder.exits, []) {
-      legs = List.filled_by(
-        builder.rng.between(2, 3),
-        _ => builder.new_run([2, 4, 4, 4, 6][builder.rng.below(5)]),
-      )
-      builder.connect(:front, :split, end.tube, legs)
-    }
-
-    builder.rng.shuffle(edit builder.exits)
-    waiting = replace(edit builder.exits, []).map(end => end.tube)
-    for legs in waiting.chunks(builder.rng.between(2, 3)) {
-      fitting: Fitting = if legs.size > 1 { :merge } else { :bend }
-      builder.connect(
-        :front,
-        fitting,
-        builder.new_run([2, 10, 12][builder.rng.below(3)]),
-        copy legs,
-      )
-    }
-  }
-
-  builder.finish([])
-}
+// Adds an inlet that leads into a new run.
+fn Builder.feed(edit self, length: Int) { @connect(:front, :inlet, @new_run(length), []) }
 
 // Leads the latest exits into one new run, which ends on the front face.
 fn Builder.collect(edit self, count: Int, length: Int = 2) {
@@ -144,12 +117,39 @@ fn Builder.split(edit self, lengths: [Int]) {
   @connect(:front, :split, end.tube, lengths.map(length => @new_run(length)))
 }
 
+// Removes all of the exits, and returns them in a random order.
+fn Builder.take_shuffled_exits(edit self) -> List<End> {
+  @rng.shuffle(edit @exits)
+  replace(edit @exits, [])
+}
+
+// A soundly wired coil in stages, each of which splits every run and merges the legs at random. So
+// some legs of a split meet sooner than others, and some never do.
+pub fn woven_coil(seed: u64) -> Coil {
+  var builder = Builder { rng: random.new(seed) }
+  for _ in 0..builder.rng.between(1, 3) { builder.feed(12) }
+  for _ in 0..builder.rng.between(1, 2) {
+    for end in replace(edit builder.exits, []) {
+      builder.exits.push(end)
+      width = builder.rng.between(2, 3)
+      builder.split(List.filled_by(width, _ => [2, 4, 4, 4, 6][builder.rng.below(5)]))
+    }
+
+    for legs in builder.take_shuffled_exits().chunks(builder.rng.between(2, 3)) {
+      builder.exits.extend(legs)
+      builder.collect(legs.size, length: [2, 10, 12][builder.rng.below(3)])
+    }
+  }
+
+  builder.finish([])
+}
+
 // A soundly wired coil whose short runs split, and then merge in any order, so that many of its
 // ways are equally long. Each merge has an inlet of its own too, so it only shows as uneven from a
 // split.
 pub fn braided_coil(seed: u64) -> Coil {
   var builder = Builder { rng: random.new(seed) }
-  builder.connect(:front, :inlet, builder.new_run(2), [])
+  builder.feed(2)
   for stage in 0..builder.rng.between(1, 4) {
     builder.rng.shuffle(edit builder.exits)
     width = if stage == 0 { builder.rng.between(4, 7) } else { 2 }
@@ -157,10 +157,9 @@ pub fn braided_coil(seed: u64) -> Coil {
     if stage > 0 and builder.rng.chance(0.4) { builder.collect(2) }
   }
 
-  builder.rng.shuffle(edit builder.exits)
-  for legs in replace(edit builder.exits, []).chunks(builder.rng.between(2, 4)) {
+  for legs in builder.take_shuffled_exits().chunks(builder.rng.between(2, 4)) {
     builder.exits.extend(legs)
-    builder.connect(:front, :inlet, builder.new_run(6), [])
+    builder.feed(6)
     builder.collect(legs.size + 1, length: 24)
   }
 
@@ -174,7 +173,7 @@ pub type Collector = outlet_each | outlet_per_pair | one_merge | onward_chain | 
 // two and merges again, `diamond_count` times.
 pub fn manifold(lengths: [Int], diamond_count: Int, collector: Collector) -> Coil {
   var builder = Builder { rng: random.new(0) }
-  builder.connect(:front, :inlet, builder.new_run(2), [])
+  builder.feed(2)
   for at, length in lengths {
     feed = builder.exits.pop() else panic("the chain has an exit")
     first = builder.new_run(length)
