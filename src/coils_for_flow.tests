@@ -199,9 +199,10 @@ pub fn manifold(lengths: [Int], diamond_count: Int, collector: Collector) -> Coi
 // Moves a coil's tubes to random places in a larger grid. A few tubes are listed wrongly, as used
 // or unused, and a few sizes are left out of the stock.
 pub fn spread_out(edit rng: Rng, design: Coil) -> Coil {
+  tube_count = design.grid.rows * design.grid.tubes_per_row
   rows = rng.between(1, [2, 5, 28][rng.below(3)])
   spare = rng.between(1, if rows <= 2 { 20 } else { 3 })
-  layout = random_grid(edit rng, rows, design.grid.tubes_per_row / rows + spare)
+  layout = random_grid(edit rng, rows, tube_count / rows + spare)
   places = shuffled_tubes(edit rng, layout)
   var spread = Coil { ..design, grid: layout, stock: [] }
   for edit connection in spread.connections {
@@ -214,8 +215,15 @@ pub fn spread_out(edit rng: Rng, design: Coil) -> Coil {
   }
 
   for at, tube in places {
-    if (at >= design.grid.tubes_per_row) != rng.chance(0.05) { spread.unused.add(tube) }
+    if (at >= tube_count) != rng.chance(0.05) { spread.unused.add(tube) }
   }
 
   spread
+}
+
+test "a coil of several rows can be spread out" (seed: u64) {
+  var rng = random.new(seed)
+  design = coil_of(3, 2, "circuit A1 A2 B2 B1 C1 C2")
+  spread = spread_out(edit rng, design)
+  expect Set.of(spread.connections.flat_map(connection => connection.tubes())).size == 6
 }
