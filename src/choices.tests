@@ -66,6 +66,7 @@ pub fn groups(design: Coil) -> List<Group> {
 
 pub fn tall_bends(design: Coil) -> List<Strip> { groups(design).flat_map(group => group.tall) }
 
+// The strips that overlap another, in a group that no choice of heights suits.
 pub fn colliding(design: Coil) -> List<Strip> {
   groups(design).filter(group => group.options == 0).flat_map(group => group.strips)
 }

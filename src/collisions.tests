@@ -136,7 +136,7 @@ fn compare_with_model(design: Coil) -> Int {
     named.extend([strip_of(a), strip_of(b)])
   }
 
-  expect named == Set.of(measures.colliding(design))
+  expect named == Set.of(measures.overlapping(design))
   named.size
 }
 

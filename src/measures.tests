@@ -159,8 +159,8 @@ pub fn is_allowed(layout: Grid, tall: [Strip], a: Strip, b: Strip) -> Bool {
     }))
 }
 
-// The strips that would collide if they were all low.
-pub fn colliding(design: Coil) -> List<Strip> {
+// The strips that overlap another, whether or not some choice of heights would allow it.
+pub fn overlapping(design: Coil) -> List<Strip> {
   all = strips(design)
   all.filter(a => all.any(b => overlap(design.grid, a, b)))
 }

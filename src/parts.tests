@@ -93,7 +93,7 @@ fn fit_as_listed(design: Coil) -> Int {
   for line in all_lines.sorted_by(line => line.order()) { counted.increment(line.label) }
   expect sections[0][1..].join("\n") == counted.map((label, count) => "{label}: {count}").join("\n")
 
-  overlapping = measures.colliding(design)
+  overlapping = measures.overlapping(design)
   for a in overlapping {
     for b in overlapping.filter(b => measures.overlap(design.grid, a, b)) {
       expect measures.is_allowed(design.grid, tall, a, b)
