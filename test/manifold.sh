@@ -1,17 +1,15 @@
 #!/bin/sh
 # Checks that a million tubes take about as long with a manifold as they do without one.
 set -eu
+. "$(dirname "$0")/common.sh"
 
 # Writes 1,000 rows, with an inlet and an outlet for each. With splits=1, a chain of splits down the
 # first column feeds them, and with merges=1, a chain of merges down the last column collects them.
 # The row `short_row`, counting from 0, leaves out `short` tubes.
 write_coil() {
-  printf 'rows 1000\ntubes-per-row 1000\ntube-pitch 25.4\nrow-pitch 22\ndiameter 9.52\n'
+  write_largest_grid
   echo 'stock 25.4 50.8'
-  awk "$@" '
-    function letters(row) {
-      return (row < 26 ? "" : letters(int(row / 26) - 1)) sprintf("%c", 65 + row % 26)
-    }
+  awk "$@" "$row_letters"'
     function face(n) { return n % 2 == 0 ? "front" : "back" }
     BEGIN {
       for (row = 0; row < 1000; row++) {

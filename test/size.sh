@@ -1,15 +1,13 @@
 #!/bin/sh
 # Runs the largest grid, of a million tubes, through the built program.
 set -eu
+. "$(dirname "$0")/common.sh"
 
-printf 'rows 1000\ntubes-per-row 1000\ntube-pitch 25.4\nrow-pitch 22\ndiameter 9.52\nstock 25.4\n' > grid
+{ write_largest_grid; echo 'stock 25.4'; } > grid
 
 # One circuit winds along each row in turn, through every tube.
 cp grid winding.coil
-awk '
-  function letters(row) {
-    return (row < 26 ? "" : letters(int(row / 26) - 1)) sprintf("%c", 65 + row % 26)
-  }
+awk "$row_letters"'
   BEGIN {
     print "front inlet A1"
     for (row = 0; row < 1000; row++) {
@@ -40,10 +38,7 @@ code=0
 
 # Each two rows hold two circuits, which swap rows at every bend on the front face.
 { cat grid; echo 'tall-stock 44'; } > crossed.coil
-awk '
-  function letters(row) {
-    return (row < 26 ? "" : letters(int(row / 26) - 1)) sprintf("%c", 65 + row % 26)
-  }
+awk "$row_letters"'
   BEGIN {
     for (row = 0; row < 1000; row++) {
       names[0] = letters(row)
