@@ -259,17 +259,12 @@ fn sweep(placed: [Strip], tall: Set<Piece>, width: Gap) -> List<Fault> {
 
   var found = List<Fault>(), is_named = List.filled(placed.size, false)
   for i, first in placed {
-    invariant every fault in found { is_clash_among(fault, placed, tall, width) }
     invariant found.is_empty()
       == every k in 0..i { is_clear_of(placed, tall, k, placed.size, width) }
-    invariant if found.is_empty() {
-      every named in is_named { not named }
-    }
 
     spec was_empty = found.is_empty()
     var last = i
     while next_overlap(placed, is_named, i, last, width) is some(j) {
-      invariant i <= last < placed.size
       invariant every fault in found { is_clash_among(fault, placed, tall, width) }
       invariant found.is_empty() == (was_empty and is_clear_of(placed, tall, i, last + 1, width))
       invariant if found.is_empty() {
@@ -287,18 +282,12 @@ fn sweep(placed: [Strip], tall: Set<Piece>, width: Gap) -> List<Fault> {
     }
   }
 
-  prove if found.is_empty() {
-    every i in 0..placed.size {
-      every j in 0..placed.size { not clash(tall, placed[i], placed[j], width) }
+  prove every i in 0..placed.size {
+    every j in 0..placed.size {
+      if found.is_empty() { not clash(tall, placed[i], placed[j], width) }
     }
   } by {
-    prove every i in 0..placed.size {
-      every j in 0..placed.size { not clash(tall, placed[i], placed[j], width) }
-    } by {
-      order_is_ignored(placed[i].path, placed[j].path, width)
-      prove is_clear_of(placed, tall, i, placed.size, width)
-        and is_clear_of(placed, tall, j, placed.size, width)
-    }
+    order_is_ignored(placed[i].path, placed[j].path, width)
   }
 
   found

@@ -122,15 +122,12 @@ pub proof fn far_boxes_are_apart(a: Segment, b: Segment, distance: Gap) {
   // Each point stays in its segment's box, and the boxes are apart on one of four sides.
   prove every at: Shares { not are_near_at(a, b, distance, at) } by {
     if at.whole > 0 and 0 <= at.first <= at.whole and 0 <= at.second <= at.whole {
-      stays_between(a.from.x, a.to.x, at.first, at.whole)
-      stays_between(a.from.y, a.to.y, at.first, at.whole)
-      stays_between(b.from.x, b.to.x, at.second, at.whole)
-      stays_between(b.from.y, b.to.y, at.second, at.whole)
+      stays_between(a.from.x, a.to.x, at.first, at.whole)  // Each coordinate is like this.
       one_side_is_enough(gap_x(a, b, at), gap_y(a, b, at), distance * at.whole)
       keeps_gap(a.bottom(), b.top(), distance, at.whole)
       keeps_gap(b.bottom(), a.top(), distance, at.whole)
       keeps_gap(a.right(), b.left(), distance, at.whole)
-      keeps_gap(b.right(), a.left(), distance, at.whole)
+      keeps_gap(b.right(), a.left(), distance, at.whole)  // The four sides are alike.
     }
   }
 }

@@ -163,8 +163,6 @@ fn find_plans(design: Coil, placed: [Strip], width: Gap) -> Plans {
 
       proof pair_is_added(plans, before, fresh, placed, is_stuck, was_stuck, i, j, width)
     }
-
-    proof pairs_are_skipped(plans, fresh, placed, is_stuck, i, last + 1, placed.size, width)
   }
 
   proof all_are_swept(plans, fresh, design, placed, is_stuck, width)

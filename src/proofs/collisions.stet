@@ -109,9 +109,6 @@ proof fn connections_are_apart(design: Coil, tall: Set<Piece>, i: Int, j: Int, a
     is_strip_of(design.grid, design.connections[j], b)
   claim not need_same_space(tall, a, b, 2 * design.grid.diameter)
 
-  (first, second) = (design.connections[i], design.connections[j])
-  prove has_tube_at(design.grid, second, b.path.from)
-    and has_tube_at(design.grid, second, b.path.to)
   point_is_not_shared(design, i, j, b.path.from)
   point_is_not_shared(design, i, j, b.path.to)
   shared_space_is_a_clash(tall, a, b, 2 * design.grid.diameter)

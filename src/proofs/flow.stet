@@ -77,10 +77,9 @@ pub proof fn path_is_live(design: Coil, traced: Flow, passes: [Int]) {
   require is_flow_of(traced, design), is_path(design, passes)
   claim every pass in passes { is_live_in(traced, pass) }
 
-  // What comes before a pass feeds it, and what comes after drains it.
   prove every at in 0..passes.size { is_live_in(traced, passes[at]) } by {
-    way_is_fed(design, traced, passes, at)
-    path_drains(design, traced, passes, at)
+    way_is_fed(design, traced, passes, at)   // What comes before a pass feeds it.
+    path_drains(design, traced, passes, at)  // What comes after drains it.
   }
 }
 

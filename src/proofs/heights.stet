@@ -128,13 +128,6 @@ spec fn is_joined(plans: Plans, before: Plans, a: Int, b: Int, is_allowed: Bool)
   }
 }
 
-proof fn joining_extends(plans: Plans, before: Plans, a: Int, b: Int, is_allowed: Bool) {
-  require 0 <= a < before.is_ruled_out.size, 0 <= b < before.is_ruled_out.size
-  require is_joined(plans, before, a, b, is_allowed)
-  claim extends(plans, before) and plan_of(plans, a) == plan_of(plans, b)
-  claim is_allowed or is_out(plans, a)
-}
-
 proof fn crossing_follows(
   plans: Plans,
   before: Plans,
@@ -156,7 +149,6 @@ proof fn crossing_follows(
     and records_crossing(plans, placed, over, under, width)
 
   collisions.order_is_ignored(placed[over].path, placed[under].path, width)
-  joining_extends(plans, before, 2 * over + 1, 2 * under, has_room)
   prove every choice: Choice {
     if allows_all(choice, placed, width) and admits(before, placed, choice) {
       admits(plans, placed, choice)

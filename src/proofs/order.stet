@@ -93,14 +93,7 @@ pub proof fn circuit_keeps_order(design: Coil, tubes: [Tube]) {
   spec own = Walk { nodes: range_list(0, tubes.size).map(at => pass_at(tubes, at)) }
 
   // The circuit's own passes make a path, from its inlet through its bends to its outlet.
-  prove is_path(design, own.nodes) and visits(own.nodes, tubes) by {
-    prove every at in 1..tubes.size { is_linked(design, own.nodes[at - 1], own.nodes[at]) } by {
-      has_one_way_in(design, tubes, at)
-    }
-
-    has_one_way_in(design, tubes, 0)
-    has_one_way_out(design, tubes, tubes.size - 1)
-  }
+  prove is_path(design, own.nodes) and visits(own.nodes, tubes)
 
   prove every path: Walk {
     every i in 0..path.nodes.size {
