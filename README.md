@@ -1,17 +1,13 @@
 # coilcheck
 
-Checks the circuits of a cooling coil before it goes to the factory. It follows the refrigerant
-through every tube, bend, split and merge, lists the faults, and marks them on a drawing of each face.
+coilcheck checks the design of a cooling coil before it goes to the factory. A coil is a block of
+parallel tubes, which U-shaped bends join into circuits on its front and back faces. The program
+follows the refrigerant through every tube, bend, split and merge. It finds forgotten tubes, unequal
+branches and bends that couldn't be fitted, and marks them on a drawing of each face.
 
-    stet build
-    tmp/main examples/condenser.coil            # passes
-    tmp/main examples/faulty.coil               # has seven faults
-    tmp/main --parts examples/condenser.coil    # lists its bends and legs
+## A first example
 
-Give `-` to read standard input. The exit code is 0 if the coil passes, 1 if it has faults, and 2 if
-the design can't be read or the report can't be written.
-
-## Writing a design
+This design is in examples/condenser.coil:
 
 ```
 # A condenser with two circuits, which merge for the last two tubes.
@@ -38,26 +34,69 @@ back bend B3 A3
 front outlet A3
 ```
 
+Build the program with `stet build`, and then check the design:
+
+```
+tmp/main examples/condenser.coil
+```
+
+It prints this report:
+
+```
+Coil: 2 rows of 6 tubes, 2 unused
+
+Circuit 1
+  front inlet > A1 A2 B1 B2 > into B3 (4 tubes)
+  front inlet > A5 B5 B4 A4 > into B3 (4 tubes)
+  B3 A3 > front outlet (2 tubes)
+
+Front face
+    1     2     3     4     5     6
+A   >     o     <     o     >     .
+         /           /
+        /           /
+B      o     o-----Y     o-----o     .
+       1     2     3     4     5     6
+
+Back face, as seen through the coil from the front
+    1     2     3     4     5     6
+A   o-----o     o     o     o     .
+                 \     \     \
+                  \     \     \
+B      o-----o     o     o     o     .
+       1     2     3     4     5     6
+
+o tube   . unused   > inlet   < outlet   Y split or merge   [ ] faults
+
+PASS
+```
+
+Give `-` in place of a file to read standard input. The exit code is 0 if the coil passes, 1 if it has
+faults, and 2 if the design can't be read or the report can't be written.
+
+## Writing a design
+
+A design gives the grid of tubes, the bends in stock and the connections on each face, one to a line.
 Rows are lettered from A, and the tubes in each are numbered from 1. Lines may come in any order, and
 `#` begins a comment. Lengths are in millimeters, with up to three decimals. A grid may have up to
 1,000 rows of 1,000 tubes, and a length may be up to 1,000 mm.
 
 | Line | Meaning |
 |-|-|
-| `rows N`, `tubes-per-row N` | The size of the grid. Required. |
-| `tube-pitch MM`, `row-pitch MM` | The distance between centers along a row, and between rows. Required. |
-| `diameter MM` | The outside diameter of the tubes and bends. Required. |
-| `shifted even` or `odd` | Which rows sit half a pitch further along: B, D and so on (`even`, the default), or A, C and so on. |
-| `stock MM ...` | The sizes of low bend in stock, from center to center. May be repeated. |
-| `tall-stock MM ...` | The sizes of tall bend in stock. May be repeated. |
-| `tolerance MM` | How far a size may be from the distance that it spans. The default is 0.1. |
-| `max-imbalance N%` | How much longer one branch may be than another. The default is 25%. |
-| `unused TUBE ...` | Tubes that are left out on purpose. May be repeated. |
-| `FACE inlet TUBE`, `FACE outlet TUBE` | Where refrigerant enters or leaves. FACE is `front` or `back`. |
-| `FACE bend TUBE TUBE` | A U-bend. The order of its tubes doesn't matter. |
+| `rows N`, `tubes-per-row N` | These give the size of the grid, and are required. |
+| `tube-pitch MM`, `row-pitch MM` | These give the distance between centers along a row, and between rows. They're required. |
+| `diameter MM` | This is the outside diameter of the tubes and bends, and is required. |
+| `shifted even` or `odd` | This says which rows sit half a pitch further along: B, D and so on (`even`, the default), or A, C and so on. |
+| `stock MM ...` | These sizes of low bend are in stock, measured from center to center. The line may be repeated. |
+| `tall-stock MM ...` | These sizes of tall bend are in stock. The line may be repeated. |
+| `tolerance MM` | A size may be this far from the distance that it spans. The default is 0.1. |
+| `max-imbalance N%` | One branch may be this much longer than another, in tubes. The default is 25%. |
+| `unused TUBE ...` | These tubes are left out on purpose. The line may be repeated. |
+| `FACE inlet TUBE`, `FACE outlet TUBE` | Refrigerant enters or leaves here. FACE is `front` or `back`. |
+| `FACE bend TUBE TUBE` | A U-bend joins the two tubes, whose order doesn't matter. |
 | `FACE split TUBE to TUBE TUBE ...` | Flow leaves one tube, and enters two or more. |
 | `FACE merge TUBE TUBE ... to TUBE` | Flow leaves two or more tubes, and enters one. |
-| `circuit TUBE TUBE ...` | A whole circuit of an even number of tubes, in the order of flow. May be repeated. |
+| `circuit TUBE TUBE ...` | These tubes make a whole circuit, in the order of flow. Their number has to be even. The line may be repeated. |
 
 A circuit line gives an inlet at the front of its first tube, a bend from each tube to the next, and
 an outlet at the front of its last. So `circuit A1 A2 B2 B1` is short for:
@@ -77,9 +116,9 @@ last one at the back.
 
 ## Low and tall bends
 
-The checker chooses each bend's height. A bend may be low if a `stock` size spans it, and tall if a
-`tall-stock` size does. If neither does, it's low and has the S fault. The legs of splits and merges
-are always low.
+A tall bend can cross over a low one, and the checker chooses each bend's height. A bend may be low if
+a `stock` size spans it, and tall if a `tall-stock` size does. If neither does, it's low and has the S
+fault. A split or a merge has a leg from its single tube to each of the others, and legs are always low.
 
 Two things overlap if their center lines come closer than a diameter on a face. That's only allowed
 where a tall bend crosses a low bend or leg, whose center line stays at least a diameter from the
@@ -92,23 +131,11 @@ heights work, its overlaps are collisions, and none of its bends is drawn as tal
 
 ## Reading the report
 
-It lists the circuits, draws the two faces, and then lists the faults. This is how it ends for
-examples/faulty.coil:
+The report lists the circuits and draws the two faces. If the coil has faults, each is marked at its
+tubes with a letter in brackets, and the report ends with a list of them. For instance,
+`tmp/main examples/faulty.coil` prints examples/faulty.out, which ends with this list:
 
 ```
-Back face, as seen through the coil from the front
-    1     2     3     4     5     6
-A   o[SX] o[X]  o     o[D]  o[L]  o[L]
-      \--/       \     \     \     \
-        /\--      \     \     \     \
-B      o[X] \o[SX] o     o[D]  o[L]  o[L]
-
-
-C   o-----o     .     .     .     o[F]
-       1     2     3     4     5     6
-
-o tube   . unused   > inlet   < outlet   Y split or merge   [ ] faults
-
 Faults
   [F] forgotten tube: C6 has no connections, and isn't listed as unused
   [O] open end: front B4 has no connection
@@ -146,26 +173,36 @@ span, it says which way the true one lies, as in "spans just under 25.403 mm" or
 
 ## Listing the parts
 
-With `--parts`, a coil that passes gets this list in place of the report. One with faults gets the
-usual report.
+With `--parts`, a coil that passes gets a list of its bends and legs in place of the report. One with
+faults gets the usual report. For the first example, `tmp/main --parts examples/condenser.coil` prints:
 
 ```
 Parts
-  low 25.4 mm: 2
-  tall 44 mm: 1
+  low 25.4 mm: 7
+  leg 25.4 mm: 2
 
 Front face
-  low 25.4 mm: A3 B2
-  tall 44 mm: A2 B3
+  low 25.4 mm: A2 B1
+  low 25.4 mm: B4 B5
+  leg 25.4 mm: A4 B3
+  leg 25.4 mm: B2 B3
 
 Back face
   low 25.4 mm: A1 A2
+  low 25.4 mm: A3 B3
+  low 25.4 mm: A4 B4
+  low 25.4 mm: A5 B5
+  low 25.4 mm: B1 B2
 ```
 
-The kinds are `low`, `leg` and `tall`. Each part gets the size of its height that's nearest to the
-exact distance, and in a tie the smaller. Lines are sorted by kind, then by size, then by tube.
+A part is a `low` bend, a `leg` of a split or a merge, or a `tall` bend. Each gets the size of its
+height that's nearest to the exact distance, and in a tie the smaller. Lines are sorted by kind, in
+that order, then by size, and then by tube.
 
 ## What's proved, and what's tested
+
+What's proved holds for every design, and what's tested has only been tried on some. `stet prove`
+checks the proofs, and `stet test --scripts` runs the tests.
 
 The proofs start once a design has been read, and stop before anything is printed. Reading the text,
 circuit lines included, and printing the report and the parts list are only tested.
@@ -198,19 +235,25 @@ These are proved too:
 It isn't proved that every sound coil passes, that the faults of a failing coil are the right ones, or
 that the fewest bends are tall. Those, and the rest, are tested by examples and on random designs:
 
-| Job | What it's compared with |
-|-|-|
-| Reading a design | The design that the text was written from. A stray word has to be refused at its line. |
-| The report and the parts list for circuit lines | Those for the same coil written the long way, with its cited lines renumbered. |
-| Passing a sound coil | Coils that are grown to keep every rule, sizes and collisions included, with crossings and without. |
-| The fewest tall bends, ties, and a group with no choice | A model that tries every choice of heights. |
-| The printed parts list, its order and its counts | The design, by reading the list back and fitting the coil from it. |
-| Which connections a collision names | A model that finds their closest points exactly, on random grids. |
-| Whether branches are even | A model that compares every two ways between the same places. |
-| An imbalance's place, branches and lengths | A model that lists every path. |
-| Each fault's kind, its marks and tubes in the report, and each `T` | Those models, by reading the printed report back. |
-| An S fault's span, and its "just under" or "just over" | A model's span and the stock, by reading the fault back, where sizes nearly fit. |
-| The list of circuits | The model's flow, for the tubes and their order. Repeating a connection further down mustn't change it. |
+- A design that's read has to match the coil that its text was written from, and a stray word has to be
+  refused at its line.
+- Circuit lines have to give the same report and parts list as the long way, apart from the lines that
+  faults cite.
+- Coils that are grown to keep every rule have to pass, with crossings and without.
+- The fewest tall bends, ties, and groups with no choice are compared with a model that tries every
+  choice of heights.
+- The printed parts list is read back, and the coil is fitted from it. That checks its order and its
+  counts too.
+- The connections that a collision names are compared with a model that finds their closest points
+  exactly, on random grids.
+- Whether branches are even is compared with a model that measures every two ways between the same
+  places. An imbalance's place, branches and lengths are compared with a model that lists every path.
+- The printed report is read back, and each fault's kind, marks and tubes, and each `T`, are compared
+  with those models.
+- An S fault's span, with its "just under" or "just over", is read back and compared with a model's
+  span and the stock, on coils whose sizes nearly fit.
+- The tubes in the list of circuits, and their order, are compared with the model's flow. Repeating a
+  connection further down mustn't change that list.
 
 The rest of the wording, and the lines that are drawn for bends, are tested by examples alone.
 

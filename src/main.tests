@@ -93,6 +93,17 @@ test "the examples give their reports" with scenarios {
   })
 }
 
+const readme: [u8] = embed "../README.md"
+
+test "README.md shows the condenser, and all that's printed for it" with scenarios {
+  with_tool(() => {
+    write_file("condenser.coil", condenser)
+    printed = run_command(each("condenser.coil", "--parts condenser.coil")).stdout
+    expect readme.contains(concat(["```\n", condenser, "```\n"]))
+    expect readme.contains("```\n{printed}```\n")
+  })
+}
+
 test "a random sound coil passes, but not with a connection left out" (seed: u64) with scenarios {
   var rng = random.new(seed)
   sample = sound_coil(edit rng)
